@@ -1,0 +1,142 @@
+// Yesterday, as far as the story has fixed it. The game's rules are the claims on Day, so no code
+// can make a day that breaks them.
+import ./flashbacks { Flashback }
+import ./memory { Memory, Stop, Time }
+import ./things { Thing }
+import ./town { day_end, day_start, walk }
+
+pub const budget = 12
+pub const capacity = 8
+
+// Errands start on the quarter hour.
+pub const time_step = 15
+
+pub type Day { pub readonly memories: List<Memory>, pub readonly lacks: List<Thing> }
+  // Every stop is made while its place is open, and within a walk of the day's two ends.
+  claim every memory in @memories { memory.is_plausible() }
+  // Any two memories leave time to walk between their stops, and neither breaks the other's ban.
+  claim every later in 0..@memories.size {
+    every earlier in 0..later { agree(@memories[earlier], @memories[later]) }
+  }
+  claim 0 <= @memories.sum(cost) <= budget
+  claim 0 <= @memories.sum(bulk) <= capacity
+  // Nothing was packed that the story has shown to be missing, on the road or in a flashback.
+  claim every memory in @memories {
+    every thing in @lacks { not memory.flashback.brings(thing) }
+  }
+  claim every memory in @memories {
+    if memory.flashback.complication is :lack(thing) { @lacks.has(thing) }
+  }
+  claim every method { @builds_on(old self) }
+
+// What has been fixed stays as it is, and a lack that has been shown is never forgotten.
+pub spec fn Day.builds_on(self, earlier: Day) -> Bool {
+  earlier.memories.size <= @memories.size
+    and (every i in 0..earlier.memories.size { @memories[i] == earlier.memories[i] })
+    and every thing in earlier.lacks { @lacks.has(thing) }
+}
+
+fn cost(memory: Memory) -> Int { memory.flashback.cost }
+fn bulk(memory: Memory) -> Int { memory.flashback.bulk() }
+
+fn agree(a: Memory, b: Memory) -> Bool {
+  a.flashback != b.flashback and a.leaves_time_for(b) and not a.bans(b) and not b.bans(a)
+}
+
+pub fn Day.new() -> Day { Day { memories: [], lacks: [] } }
+
+pub fn Day.coins_left(self) -> Int {
+  claim 0 <= result <= budget
+
+  budget - @memories.sum(cost)
+}
+
+pub fn Day.room_left(self) -> Int {
+  claim 0 <= result <= capacity
+
+  capacity - @memories.sum(bulk)
+}
+
+pub fn Day.has_packed(self, thing: Thing) -> Bool {
+  @memories.any(memory => memory.flashback.brings(thing))
+}
+
+// Why a flashback can't have happened.
+pub type Objection =
+  | already_packed
+  | shown_missing(Thing)
+  | shown_packed(Thing)
+  | too_costly
+  | too_bulky
+  | no_time
+  | banned
+
+// The objections that no choice of hour would get around.
+fn Day.standing_objection(self, flashback: Flashback) -> Objection? {
+  if @memories.any(memory => memory.flashback == flashback) { return :already_packed }
+  if @lacks.first_where(thing => flashback.brings(thing)) is some(thing) {
+    return :shown_missing(thing)
+  }
+
+  if flashback.complication is :lack(thing) and @has_packed(thing) { return :shown_packed(thing) }
+  if flashback.cost > @coins_left() { return :too_costly }
+  if flashback.bulk() > @room_left() { return :too_bulky }
+  none
+}
+
+pub fn Day.fits(self, memory: Memory) -> Bool {
+  @standing_objection(memory.flashback) is none
+    and memory.is_plausible()
+    and @memories.all(fixed => agree(fixed, memory))
+}
+
+// Every time at which the flashback could have started, earliest first.
+pub fn Day.starts(self, flashback: Flashback) -> List<Time> {
+  claim every start in result { @fits(Memory { flashback, start }) }
+  claim every start: Time {
+    if start % time_step == 0 and @fits(Memory { flashback, start }) { result.has(start) }
+  }
+
+  quarter_hours().filter(start => @fits(Memory { flashback, start }))
+}
+
+fn quarter_hours() -> List<Time> {
+  claim every time: Time {
+    if time % time_step == 0 { result.has(time) }
+  }
+
+  var times = List<Time>()
+  for time in day_start..=day_end by time_step { times.push(time) }
+  times
+}
+
+// This is none just when the flashback can be offered.
+pub fn Day.objection(self, flashback: Flashback) -> Objection? {
+  claim (result is none) == not @starts(flashback).is_empty()
+
+  if not @starts(flashback).is_empty() { return none }
+  @standing_objection(flashback) else if @has_gap_for(flashback) { :banned } else { :no_time }
+}
+
+fn Day.has_gap_for(self, flashback: Flashback) -> Bool {
+  quarter_hours().any(start => {
+    memory = Memory { flashback, start }
+    memory.is_plausible() and @memories.all(fixed => fixed.leaves_time_for(memory))
+  })
+}
+
+pub fn Day.remember(edit self, memory: Memory) {
+  proved require @fits(memory)
+  claim @memories == old @memories + [memory]
+
+  if memory.flashback.complication is :lack(thing) and not @lacks.has(thing) { @lacks.push(thing) }
+  @memories.push(memory)
+}
+
+// Has the story show that the crew is without something, unless they've packed it.
+pub fn Day.show_lack(edit self, thing: Thing) {
+  claim @lacks.has(thing) != @has_packed(thing)
+  claim @memories == old @memories
+
+  if not @has_packed(thing) and not @lacks.has(thing) { @lacks.push(thing) }
+}
