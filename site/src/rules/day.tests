@@ -1,15 +1,5 @@
+import ./helpers { day_with }
 import ./town { at }
-
-pub fn day_with(memories: [(Flashback, Time)]) -> Day {
-  var day = Day()
-  for (flashback, start) in memories {
-    memory = Memory { flashback, start }
-    if not day.fits(memory) { panic("{flashback.name} doesn't fit") }
-    day.remember(memory)
-  }
-
-  day
-}
 
 test "a flashback is offered on either side of a fixed one, with time for the walk" {
   day = day_with([(:planks, at(10))])

@@ -30,14 +30,16 @@ pub fn Memory.stops(self) -> List<Stop> {
   }
 }
 
-pub fn Stop.is_in_opening_hours(self) -> Bool { @place.opens <= @start and @end <= @place.closes }
-
-// Whether the crew can get here from the yard, and back again by evening.
-pub fn Stop.is_in_reach(self) -> Bool {
-  day_start + walk(:yard, @place) <= @start and @end + walk(@place, :yard) <= day_end
+// Whether the place is open throughout, and the crew can get there from the yard and back again.
+pub fn Stop.is_possible(self) -> Bool {
+  @place.opens <= @start < @end <= @place.closes
+    and day_start + walk(:yard, @place) <= @start
+    and @end + walk(@place, :yard) <= day_end
 }
 
-pub fn Stop.leads_to(self, next: Stop) -> Bool { @end + walk(@place, next.place) <= next.start }
+fn Stop.leads_to(self, next: Stop) -> Bool { @end + walk(@place, next.place) <= next.start }
+
+pub fn Stop.is_clear_of(self, other: Stop) -> Bool { @leads_to(other) or other.leads_to(self) }
 
 // Whether it could have happened on an otherwise empty day.
 pub fn Memory.is_plausible(self) -> Bool {
@@ -45,11 +47,11 @@ pub fn Memory.is_plausible(self) -> Bool {
     return false
   }
 
-  @stops().all(stop => stop.is_in_opening_hours() and stop.is_in_reach())
+  @stops().all(stop => stop.is_possible())
 }
 
 pub fn Memory.leaves_time_for(self, other: Memory) -> Bool {
-  @stops().all(ours => other.stops().all(theirs => ours.leads_to(theirs) or theirs.leads_to(ours)))
+  @stops().all(ours => other.stops().all(theirs => ours.is_clear_of(theirs)))
 }
 
 // Whether this got the crew banned from a place that `other` takes them to afterward.
