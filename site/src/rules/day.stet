@@ -133,10 +133,13 @@ pub fn Day.remember(edit self, memory: Memory) {
   @memories.push(memory)
 }
 
-// Has the story show that the crew is without something, unless they've packed it.
-pub fn Day.show_lack(edit self, thing: Thing) {
-  claim @lacks.has(thing) != @has_packed(thing)
+// Has the story show that the crew is without these things, apart from any that they've packed.
+pub fn Day.show_lacks(edit self, things: [Thing]) {
+  claim every thing: Thing {
+    @lacks.has(thing) == (old @lacks.has(thing) or (things.has(thing) and not @has_packed(thing)))
+  }
+
   claim @memories == old @memories
 
-  if not @has_packed(thing) and not @lacks.has(thing) { @lacks.push(thing) }
+  @lacks.append(things.filter(thing => not @has_packed(thing) and not @lacks.has(thing)))
 }

@@ -37,8 +37,7 @@ test "a tagalong takes room, and knowledge doesn't" {
 
 test "what the story has shown to be missing can't be remembered" {
   var day = Day()
-  day.show_lack(:shovel)
-  day.show_lack(:goat)
+  day.show_lacks([:shovel, :goat])
   expect day.objection(:shovel) == :shown_missing(:shovel)
   expect day.objection(:planks) == :shown_missing(:goat)
 }
@@ -50,7 +49,7 @@ test "a flashback's own lack binds the story in both directions" {
 
 test "the story never shows a lack of something that's packed" {
   var day = day_with([(:planks, at(9))])
-  day.show_lack(:goat)
+  day.show_lacks([:goat])
   expect day.lacks.is_empty() and day.objection(:planks) == :already_packed
 }
 

@@ -32,7 +32,11 @@ pub table caused_by(pursuer: Pursuer) -> Trouble {
 
 pub fn Trouble.yields_to(self, thing: Thing) -> Bool { remedy(self, thing) is not none }
 
-pub fn Trouble.remedies(self) -> List<Thing> { Thing.all.filter(thing => @yields_to(thing)) }
+pub fn Trouble.remedies(self) -> List<Thing> {
+  claim every thing: Thing { result.has(thing) == @yields_to(thing) }
+
+  Thing.all.filter(thing => @yields_to(thing))
+}
 
 // How a thing gets the truck past a trouble, if it does.
 pub table remedy(trouble: Trouble, thing: Thing) -> Literal? {

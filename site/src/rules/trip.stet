@@ -1,0 +1,135 @@
+// The crossing: the troubles that the truck has met, and how the crew answered each.
+import ./day { Day }
+import ./flashbacks { Flashback }
+import ./memory { Memory }
+import ./things { Thing }
+import ./troubles { Trouble }
+
+// How many troubles the crew will get through the hard way.
+pub const patience = 2
+
+// How many other troubles come before a pursuer catches up.
+const head_start = 2
+
+pub type Answer = remember(Memory) | unpack(Thing) | hard_way | give_up
+
+pub fn Answer.thing(self) -> Thing? {
+  match self {
+    :remember(memory) => memory.flashback.thing
+    :unpack(thing) => thing
+    :hard_way | :give_up => none
+  }
+}
+
+pub data Episode { trouble: Trouble, answer: Answer }
+
+pub type Phase = facing(Trouble) | past(Episode) | arrived | stranded
+
+pub type Trip {
+  pub readonly day: Day,
+  pub readonly episodes: List<Episode>,
+  // The troubles that the crew hasn't answered, starting with any that they're facing.
+  pub readonly ahead: List<Trouble>,
+  pub readonly phase: Phase,
+}
+  claim every episode in @episodes { bears_out(@day, episode) }
+  claim if @phase is :facing(trouble) {
+    @ahead.first() == trouble and is_settled(@day, trouble.obvious)
+  }
+  claim every method { @day.builds_on(old @day) }
+
+spec fn is_settled(day: Day, thing: Thing) -> Bool { day.lacks.has(thing) != day.has_packed(thing) }
+
+// The two comics agree. Whatever got the truck past a trouble was packed yesterday, and if the crew
+// had to do without, then yesterday gave them nothing that would have helped.
+spec fn bears_out(day: Day, episode: Episode) -> Bool {
+  is_settled(day, episode.trouble.obvious) and match episode.answer.thing() {
+    some(thing) => day.has_packed(thing) and episode.trouble.yields_to(thing)
+    none => every thing: Thing {
+      if episode.trouble.yields_to(thing) { day.lacks.has(thing) and not day.has_packed(thing) }
+    }
+  }
+}
+
+pub fn Trip.new(take road: List<Trouble>) -> Trip {
+  var day = Day()
+  phase = meet(edit day, road.first())
+  Trip { day, episodes: [], ahead: road, phase }
+}
+
+fn meet(edit day: Day, next: Trouble?) -> Phase {
+  trouble = next else return :arrived
+  day.show_lacks([trouble.obvious])
+  :facing(trouble)
+}
+
+pub fn Trip.patience_left(self) -> Int {
+  patience - @episodes.count(episode => episode.answer is :hard_way)
+}
+
+// What's already on the truck, and would help.
+pub fn Trip.at_hand(self, trouble: Trouble) -> List<Thing> {
+  trouble.remedies().filter(thing => @day.has_packed(thing))
+}
+
+// The flashbacks that the player may choose from.
+pub fn Trip.offers(self, trouble: Trouble) -> List<Flashback> {
+  claim every flashback: Flashback {
+    result.has(flashback)
+      == (trouble.yields_to(flashback.thing) and not @day.starts(flashback).is_empty())
+  }
+
+  Flashback.all.filter(
+    flashback => trouble.yields_to(flashback.thing) and @day.objection(flashback) is none
+  )
+}
+
+pub fn Trip.allows(self, answer: Answer) -> Bool {
+  :facing(trouble) = @phase else return false
+  match answer {
+    :remember(memory) => trouble.yields_to(memory.flashback.thing) and @day.fits(memory)
+    :unpack(thing) => trouble.yields_to(thing) and @day.has_packed(thing)
+    :hard_way => @at_hand(trouble).is_empty() and @patience_left() > 0
+    :give_up => @at_hand(trouble).is_empty() and @patience_left() <= 0
+  }
+}
+
+// Whatever has happened so far, the player has something to press.
+pub proof fn is_never_stuck(trip: Trip, trouble: Trouble) {
+  require trip.phase == :facing(trouble)
+  claim match trip.at_hand(trouble).first() {
+    some(thing) => trip.allows(:unpack(thing))
+    none => trip.allows(:hard_way) or trip.allows(:give_up)
+  }
+}
+
+// Returns false if the answer isn't allowed.
+pub fn Trip.answer(edit self, answer: Answer) -> Bool {
+  claim result == old @allows(answer)
+  claim result or identical(self, old self)
+
+  :facing(trouble) = @phase else return false
+  if not @allows(answer) { return false }
+  _ = @ahead.remove(0)
+  match answer {
+    :remember(memory) => {
+      @day.remember(memory)
+      if memory.flashback.complication is :pursuer(pursuer) {
+        @ahead.insert(min(head_start, @ahead.size), troubles.caused_by(pursuer))
+      }
+    }
+    :unpack(_) => {}
+    :hard_way | :give_up => @day.show_lacks(trouble.remedies())
+  }
+
+  episode = Episode { trouble, answer }
+  @episodes.push(episode)
+  @phase = if answer is :give_up { :stranded } else { :past(episode) }
+  true
+}
+
+pub fn Trip.drive_on(edit self) {
+  claim @phase is not :past(_)
+
+  if @phase is :past(_) { @phase = meet(edit @day, @ahead.first()) }
+}

@@ -1,0 +1,57 @@
+import ./town { at }
+
+fn remember(flashback: Flashback, hour: Int) -> Answer {
+  :remember(Memory { flashback, start: at(hour) })
+}
+
+fn played(road: [Trouble], answers: [Answer]) -> Trip {
+  var trip = Trip(road)
+  for answer in answers {
+    if not trip.answer(answer) { panic("an answer was refused") }
+    trip.drive_on()
+  }
+
+  trip
+}
+
+test "meeting a trouble shows that the obvious thing is missing" {
+  trip = Trip([:soft_sand])
+  expect trip.day.lacks == [:shovel] and not trip.allows(remember(:shovel, 10))
+  expect trip.offers(:soft_sand) == [:planks, :baguette, :camel_talk]
+}
+
+test "what was packed for one trouble is free for the next" {
+  trip = played([:soft_sand, :gorge, :camel], [remember(:planks, 9)])
+  expect trip.day.lacks == [:shovel] and trip.at_hand(:gorge) == [:planks]
+  expect trip.allows(:unpack(:planks)) and not trip.allows(:hard_way)
+  expect not trip.allows(:unpack(:goat)) and not trip.allows(:unpack(:rope))
+}
+
+test "the hard way shows that nothing which would have helped was packed" {
+  trip = played([:soft_sand, :wheel], [:hard_way])
+  expect trip.day.lacks == [:shovel, :planks, :baguette, :camel_talk, :goat, :magnet]
+  expect trip.offers(:wheel) == [:engine_lore]
+}
+
+test "the crew can only give up once their patience has run out" {
+  expect not Trip([:camel]).allows(:give_up)
+  var trip = played([:soft_sand, :wheel, :camel, :dune], [:hard_way, :hard_way])
+  expect not trip.answer(:hard_way)
+  expect trip.answer(:give_up)
+  trip.drive_on()
+  expect trip.phase == :stranded
+}
+
+test "a trouble is answered once" {
+  var trip = Trip([:soft_sand, :camel])
+  expect trip.answer(:hard_way)
+  expect not trip.answer(:hard_way)
+  expect trip.patience_left() == 1 and not trip.day.lacks.has(:melons)
+}
+
+test "a pursuer catches up after two more troubles, or else at the end of the road" {
+  expect played([:hermit, :dune, :gorge, :film], [remember(:cake, 9)]).ahead
+    == [:dune, :gorge, :bees, :film]
+  expect played([:boulder], [remember(:shovel, 10)]).phase == :facing(:mayor)
+  expect played([:boulder], [remember(:rope, 10)]).phase == :arrived
+}
