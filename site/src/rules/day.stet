@@ -5,8 +5,8 @@ import ./memory { Memory, Stop, Time }
 import ./things { Thing }
 import ./town { day_end, day_start, walk }
 
-pub const budget = 12
-pub const capacity = 8
+pub const budget = 14
+pub const capacity = 9
 
 // Errands start on the quarter hour.
 pub const time_step = 15

@@ -21,17 +21,18 @@ test "favors need their time too" {
 }
 
 test "the last coin can be spent, and no more" {
-  day = day_with([(:fireworks, at(9)), (:gossip, at(12)), (:baguette, at(10, minute: 30))])
+  day = day_with([(:fireworks, at(9)), (:gossip, at(15)), (:magnet, at(13))])
   expect day.coins_left() == 3 and day.objection(:tuba) is none
-  poorer = day_with([(:fireworks, at(9)), (:gossip, at(12)), (:rope, at(10, minute: 30))])
+  poorer =
+    day_with([(:fireworks, at(9)), (:gossip, at(15)), (:magnet, at(13)), (:baguette, at(11))])
   expect poorer.coins_left() == 2 and poorer.objection(:tuba) == :too_costly
 }
 
 test "a tagalong takes room, and knowledge doesn't" {
-  day = day_with([(:planks, at(9)), (:parasol, at(11))])
+  day = day_with([(:planks, at(9)), (:rope, at(11)), (:parasol, at(13))])
   expect day.room_left() == 2 and day.objection(:tuba) is none
   expect day.objection(:ice) == :too_bulky
-  full = day_with([(:planks, at(9)), (:parasol, at(11)), (:tuba, at(18))])
+  full = day_with([(:planks, at(9)), (:rope, at(11)), (:parasol, at(13)), (:tuba, at(18))])
   expect full.room_left() == 0 and full.objection(:gossip) is none
 }
 

@@ -19,7 +19,7 @@ test "the day is told in the order that it happened, and not as it was remembere
 
 // A plain model of the rules, which lives through the day in order and not by pairs of memories.
 fn can_be_lived(memories: [Memory]) -> Bool {
-  var now = at(8), place = Place.yard, coins = 12, room = 8
+  var now = at(8), place = Place.yard, coins = 14, room = 9
   var banned = List<Place>(), missing = List<Thing>(), packed = List<Thing>(), owed = List<Text>()
   for stop in memories.flat_map(memory => memory.stops()).sorted_by(it => it.start) {
     if now + walk(place, stop.place) > stop.start or banned.has(stop.place) { return false }

@@ -30,23 +30,25 @@ pub type Trip {
   pub readonly episodes: List<Episode>,
   // The troubles that the crew hasn't answered, starting with any that they're facing.
   pub readonly ahead: List<Trouble>,
+  // Each thing on the truck can be unpacked once, beyond the trouble that it was remembered for.
+  pub readonly used_up: List<Thing>,
   pub readonly phase: Phase,
 }
-  claim every episode in @episodes { bears_out(@day, episode) }
-  claim if @phase is :facing(trouble) {
-    @ahead.first() == trouble and is_settled(@day, trouble.obvious)
-  }
+  claim every episode in @episodes { bears_out(@day, @used_up, episode) }
+  claim if @phase is :facing(trouble) { @ahead.first() == trouble and has_met(@day, trouble) }
   claim every method { @day.builds_on(old @day) }
 
-spec fn is_settled(day: Day, thing: Thing) -> Bool { day.lacks.has(thing) != day.has_packed(thing) }
+spec fn has_met(day: Day, trouble: Trouble) -> Bool {
+  if trouble.obvious is some(thing) { day.lacks.has(thing) != day.has_packed(thing) } else { true }
+}
 
 // The two comics agree. Whatever got the truck past a trouble was packed yesterday, and if the crew
-// had to do without, then yesterday gave them nothing that would have helped.
-spec fn bears_out(day: Day, episode: Episode) -> Bool {
-  is_settled(day, episode.trouble.obvious) and match episode.answer.thing() {
+// had to do without, then yesterday left them nothing that would have helped.
+spec fn bears_out(day: Day, used_up: [Thing], episode: Episode) -> Bool {
+  has_met(day, episode.trouble) and match episode.answer.thing() {
     some(thing) => day.has_packed(thing) and episode.trouble.yields_to(thing)
     none => every thing: Thing {
-      if episode.trouble.yields_to(thing) { day.lacks.has(thing) and not day.has_packed(thing) }
+      if episode.trouble.yields_to(thing) { day.lacks.has(thing) or used_up.has(thing) }
     }
   }
 }
@@ -54,12 +56,12 @@ spec fn bears_out(day: Day, episode: Episode) -> Bool {
 pub fn Trip.new(take road: List<Trouble>) -> Trip {
   var day = Day()
   phase = meet(edit day, road.first())
-  Trip { day, episodes: [], ahead: road, phase }
+  Trip { day, episodes: [], ahead: road, used_up: [], phase }
 }
 
 fn meet(edit day: Day, next: Trouble?) -> Phase {
   trouble = next else return :arrived
-  day.show_lacks([trouble.obvious])
+  if trouble.obvious is some(thing) { day.show_lacks([thing]) }
   :facing(trouble)
 }
 
@@ -67,9 +69,13 @@ pub fn Trip.patience_left(self) -> Int {
   patience - @episodes.count(episode => episode.answer is :hard_way)
 }
 
+pub fn Trip.can_unpack(self, thing: Thing) -> Bool {
+  @day.has_packed(thing) and not @used_up.has(thing)
+}
+
 // What's already on the truck, and would help.
 pub fn Trip.at_hand(self, trouble: Trouble) -> List<Thing> {
-  trouble.remedies().filter(thing => @day.has_packed(thing))
+  trouble.remedies().filter(thing => @can_unpack(thing))
 }
 
 // The flashbacks that the player may choose from.
@@ -88,7 +94,7 @@ pub fn Trip.allows(self, answer: Answer) -> Bool {
   :facing(trouble) = @phase else return false
   match answer {
     :remember(memory) => trouble.yields_to(memory.flashback.thing) and @day.fits(memory)
-    :unpack(thing) => trouble.yields_to(thing) and @day.has_packed(thing)
+    :unpack(thing) => trouble.yields_to(thing) and @can_unpack(thing)
     :hard_way => @at_hand(trouble).is_empty() and @patience_left() > 0
     :give_up => @at_hand(trouble).is_empty() and @patience_left() <= 0
   }
@@ -118,7 +124,7 @@ pub fn Trip.answer(edit self, answer: Answer) -> Bool {
         @ahead.insert(min(head_start, @ahead.size), troubles.caused_by(pursuer))
       }
     }
-    :unpack(_) => {}
+    :unpack(thing) => @used_up.push(thing)
     :hard_way | :give_up => @day.show_lacks(trouble.remedies())
   }
 

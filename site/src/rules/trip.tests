@@ -27,10 +27,17 @@ test "what was packed for one trouble is free for the next" {
   expect not trip.allows(:unpack(:goat)) and not trip.allows(:unpack(:rope))
 }
 
+test "a thing can only be unpacked once, and isn't called missing afterward" {
+  var trip = played([:soft_sand, :gorge, :dune], [remember(:planks, 9), :unpack(:planks)])
+  expect not trip.allows(:unpack(:planks)) and not trip.allows(remember(:planks, 14))
+  expect trip.answer(:hard_way)
+  expect trip.day.lacks == [:shovel, :compass, :permit]
+}
+
 test "the hard way shows that nothing which would have helped was packed" {
   trip = played([:soft_sand, :wheel], [:hard_way])
-  expect trip.day.lacks == [:shovel, :planks, :baguette, :camel_talk, :goat, :magnet]
-  expect trip.offers(:wheel) == [:engine_lore]
+  expect trip.day.lacks == [:shovel, :planks, :baguette, :camel_talk, :goat]
+  expect trip.offers(:wheel) == [:magnet, :engine_lore]
 }
 
 test "the crew can only give up once their patience has run out" {
@@ -43,10 +50,10 @@ test "the crew can only give up once their patience has run out" {
 }
 
 test "a trouble is answered once" {
-  var trip = Trip([:soft_sand, :camel])
+  var trip = Trip([:soft_sand, :border])
   expect trip.answer(:hard_way)
   expect not trip.answer(:hard_way)
-  expect trip.patience_left() == 1 and not trip.day.lacks.has(:melons)
+  expect trip.patience_left() == 1 and not trip.day.lacks.has(:permit)
 }
 
 test "a pursuer catches up after two more troubles, or else at the end of the road" {

@@ -2,27 +2,27 @@
 import ./flashbacks { Pursuer }
 import ./things { Thing }
 
-// `obvious` is the first thing that anyone would reach for. If it isn't packed by the time the
-// trouble comes, the story shows that it's missing.
-pub table Trouble | label: Str           | obvious: Thing {
+// Some troubles have an `obvious` thing to reach for. If it isn't packed by the time the trouble
+// comes, the story shows that it's missing.
+pub table Trouble | label: Str           | obvious: Thing? = none {
   soft_sand       | "Soft sand"          | :shovel
   border          | "The border post"    | :permit
   radiator        | "A boiling radiator" | :ice
   gorge           | "The gorge"          | :planks
-  camel           | "A seated camel"     | :camel_talk
-  bandit          | "A bandit"           | :rope
+  camel           | "A seated camel"
+  bandit          | "A bandit"
   sandstorm       | "A sandstorm"        | :compass
   signpost        | "The signpost"       | :atlas
-  engine          | "A dead engine"      | :engine_lore
-  wheel           | "A lost wheel"       | :magnet
-  wedding         | "A wedding"          | :cake
-  sphinx          | "The sphinx"         | :gossip
+  engine          | "A dead engine"
+  wheel           | "A lost wheel"
+  wedding         | "A wedding"
+  sphinx          | "The sphinx"
   dune            | "A wandering dune"   | :shovel
-  hermit          | "A sunburnt hermit"  | :parasol
+  hermit          | "A sunburnt hermit"
   boulder         | "A boulder"          | :fireworks
-  film            | "A film shoot"       | :costumes
-  bees            | "The bees"           | :melons
-  mayor           | "The mayor"          | :permit
+  film            | "A film shoot"
+  bees            | "The bees"
+  mayor           | "The mayor"
 }
 
 pub table caused_by(pursuer: Pursuer) -> Trouble {

@@ -1,8 +1,8 @@
 import ./flashbacks { Flashback }
 
-test "a trouble yields to the obvious thing, and to three other flashbacks" {
+test "a trouble yields to four flashbacks, including any obvious one" {
   trouble = each(Trouble.all)
-  expect trouble.yields_to(trouble.obvious)
+  if trouble.obvious is some(thing) { expect trouble.yields_to(thing) }
   expect Flashback.all.count(flashback => trouble.yields_to(flashback.thing)) == 4
 }
 
