@@ -1,0 +1,118 @@
+// The cast. Everyone has the same body and face, and is told apart by colors, hair and a hat.
+
+pub type Mood = glad | worried | cross
+
+pub table Character | skin: Literal | coat: Literal {
+  marge             | "skin-dark"   | "blue"
+  otto              | "skin-light"  | "green"
+  pip               | "skin-mid"    | "yellow"
+  guard             | "skin-mid"    | "teal"
+  bandit            | "skin-light"  | "dark"
+  hermit            | "red"         | "tan"
+  bride             | "skin-dark"   | "white"
+  groom             | "skin-mid"    | "dark"
+  director          | "skin-light"  | "purple"
+  mayor             | "skin-light"  | "red"
+  baker             | "skin-mid"    | "white"
+  librarian         | "skin-dark"   | "purple"
+  waiter            | "skin-light"  | "dark"
+  grocer            | "skin-dark"   | "orange"
+  actor             | "skin-mid"    | "pink"
+  dealer            | "skin-light"  | "gray"
+  zuzu              | "skin-mid"    | "pink"
+}
+
+// A head is centered on the origin.
+pub view Head(who: Character, mood: Mood) {
+  <circle class={who.skin} r="20"/>
+  <Headgear who={who}/>
+  <path class="eyes" d="M-7 -1v1M7 -1v1"/>
+  match mood {
+    :glad => <path class="white thin" d="M-7 9h14q-1 7-7 7t-7-7z"/>
+    :worried => <path class="thin" d="M-6 13q3-3 6-1t6-1M-12 -5l7-3M12 -5l-7-3"/>
+    :cross => <path class="thin" d="M-6 14q6-5 12 0M-12 -8l8 3M12 -8l-8 3"/>
+  }
+}
+
+view Headgear(who: Character) {
+  match who {
+    :marge => <path
+      class="red"
+      d="M-20 -8q2-17 20-17t20 17q-20-6-40 0zM0 -25l-13-10-1 9zl13-10 1 9z"
+    />
+    :otto => {
+      <path class="tan" d="M-28 -9l9-6q2-19 19-19t19 19l9 6q-28-6-56 0z"/>
+      <Spectacles/>
+    }
+    :pip => <path class="teal" d="M-20 -10q2-17 20-17t19 13l14 4z"/>
+    :guard => {
+      <path class="teal" d="M-18 -15l-7-17q25-10 50 0l-7 17z"/>
+      <path class="dark" d="M-27 -10l9-6h36v6z"/>
+      <Mustache/>
+    }
+    :bandit => {
+      <path class="purple thin" d="M-20 -7h40l11-5-3 14-8 2h-40z"/>
+      <path class="dark" d="M-38 -16l22-2 4-20h24l4 20 22 2q-38 12-76 0z"/>
+    }
+    :hermit => <path class="white" d="M-20 3q20 8 40 0q2 30-20 56q-22-26-20-56z"/>
+    :bride => <path
+      class="white"
+      d="M0 -27q-30 0-32 56l14-6q-8-34 18-38q26 4 18 38l14 6q-2-56-32-56z"
+    />
+    :groom => <path class="dark" d="M-26 -13h10l-2-30h36l-2 30h10z"/>
+    :director => <path class="red" d="M-20 -10q-14-16 18-20l2-5 1 5q36 4 18 20z"/>
+    :mayor => {
+      <path class="purple" d="M-36 -11q20-6 24-20q12-10 24 0q4 14 24 20z"/>
+      <circle class="yellow thin" cy="-22" r="5"/>
+      <Mustache/>
+    }
+    :baker => <path
+      class="white"
+      d="M-16 -12v-16c-18-10-4-26 6-18c4-12 18-12 21 0c12-8 23 9 5 18v16z"
+    />
+    :librarian => {
+      <path class="dark" d="M-20 -4q-2-18 13-20a9 9 0 1 1 14 0q15 2 13 20l-20-11z"/>
+      <Spectacles/>
+    }
+    :waiter => {
+      <path class="dark" d="M-20 -5q0-20 20-18q20-2 20 18l-20-11z"/>
+      <Mustache/>
+    }
+    :grocer => <path class="yellow" d="M-36 -10l19-7 5-16h24l5 16 19 7z"/>
+    :actor => <path class="yellow" d="M-16 -13l-5-24 13 11 8-15 8 15 13-11-5 24z"/>
+    :dealer => <path class="orange" d="M-21 -10v-7q4-17 21-17t21 17v7zM-21 -17h42"/>
+    :zuzu => {
+      <path class="gray" d="M-20 -3q-9-14 3-21q-4-26 17-26t17 26q12 7 3 21l-20-11z"/>
+      <path class="yellow thin" d="M-21 6a5 5 0 1 0 1 0zM21 6a5 5 0 1 0 1 0z"/>
+    }
+  }
+}
+
+view Spectacles() {
+  <path class="white thin" d="M-1 0a7 7 0 1 0 0 .1h2a7 7 0 1 0 0-.1"/>
+}
+
+view Mustache() {
+  <path class="dark thin" d="M0 5q-8 1-16-1q4 8 16 3q12 5 16-3q-8 2-16 1z"/>
+}
+
+// A person stands with their feet at (x, y), and is about 120 tall.
+pub view Person(who: Character, mood: Mood, x: Int, y: Int = 0, scale: F64 = 1.0) {
+  <g transform="translate({x} {y}) scale({scale})">
+    <path class="limb" d="M-9 -28V0h-8M9 -28V0h8"/>
+    match mood {
+      :glad => <path class="limb" d="M-15 -68l-15-8-6-20M15 -68l15-8 6-20"/>
+      :worried => <path class="limb" d="M-15 -68q-14 10-14 30M15 -68q14 10 14 30"/>
+      :cross => <path class="limb" d="M-15 -70l-20 16 15 12M15 -70l20 16-15 12"/>
+    }
+    <path class={who.coat} d="M-22 -26q0-56 22-56t22 56z"/>
+    <path class="eyes" d="M0 -60v.1M0 -46v.1"/>
+    <g transform="translate(0 -97)"><Head who={who} mood={mood}/></g>
+  </g>
+}
+
+pub view Crew(mood: Mood, x: Int, y: Int = 0) {
+  <Person who={:otto} mood={mood} x={x - 58} y={y} scale={1.08}/>
+  <Person who={:marge} mood={mood} x={x} y={y}/>
+  <Person who={:pip} mood={mood} x={x + 52} y={y} scale={0.8}/>
+}
