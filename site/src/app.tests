@@ -1,5 +1,5 @@
 import test_tabs { css, open_tab }
 
-test "every thing has a drawing" with test_tabs {
-  expect open_tab("/").count(css("[data-thing]")) == 21
+test "the truck carries what takes room, and not what the crew knows" with test_tabs {
+  expect open_tab("/").count(css(".truck [data-thing]")) == 3
 }
