@@ -63,3 +63,10 @@
 .light-afternoon { --sky: #ffd879; --mesa: #d98350; --ground: #f2bf70; }
 .light-dusk { --sky: #ee8578; --mesa: #97537c; --ground: #e6a874; }
 .light-night { --sky: #303266; --mesa: #4a4580; --ground: #9c8cb4; --glow: 0.06; }
+
+.stopped .vehicle { transform: translate(50px, 322px); }
+.stopped .obstacle { transform: translate(600px, 320px); }
+.stopped.at-soft_sand .vehicle { transform: translate(50px, 326px) rotate(3deg); }
+.stopped.at-wheel .vehicle { transform: translate(50px, 316px) rotate(5deg); }
+.past .vehicle { transform: translate(425px, 322px); }
+.past .obstacle { transform: translate(150px, 320px); }
