@@ -1,10 +1,45 @@
 @import "stet/look";
 @import "./styles/art.css";
+@import "./styles/panel.css";
 
 @palette { color: #c93d28; gray: warm }
 
+/* Today is drawn in the colors of sand, and yesterday in violet. */
 :root {
   --ink: #2a1e30;
+  --faded-ink: #65566b;
+  --paper: #fbf0d9;
+  --sheet: #fffdf6;
+  --caption: #ffe58f;
+  --alarm: #b5301c;
+  --violet: #5b44a0;
+  --pale-violet: #e9e2f8;
+  --outline: 3px solid var(--ink);
+  --radius: 6px;
+  --font-size: 15px;
+  --font-story: "Iowan Old Style", Charter, Georgia, "Liberation Serif", serif;
   --font-heading: "Avenir Next Condensed", "Arial Narrow", "Liberation Sans Narrow",
     "Roboto Condensed", sans-serif-condensed, sans-serif;
 }
+
+body {
+  color: var(--ink);
+  background: radial-gradient(#c9914433 1px, transparent 1.4px) 0 0 / 9px 9px, var(--paper);
+}
+
+h1, h2, h3 { font-weight: 700; letter-spacing: 0.02em; text-transform: uppercase; }
+[tabindex="-1"]:focus { outline: none; }
+
+button:not(.plain, .ghost), .button {
+  height: auto;
+  padding: 0.5em 1em;
+  border: 2px solid var(--ink);
+  box-shadow: 0 3px 0 var(--ink);
+  font: 700 1.05rem/1.2 var(--font-heading);
+  letter-spacing: 0.03em;
+  text-transform: uppercase;
+
+  &:active:not(:disabled) { box-shadow: none; translate: 0 3px; }
+}
+
+.page { max-width: 82rem; margin-inline: auto; padding: 0.75rem clamp(0.75rem, 2vw, 1.5rem) 2rem; }

@@ -1,19 +1,22 @@
 import ./art/road_scene { RoadScene }
-import ./rules/troubles { Trouble }
+import ./rules/roads
+import ./rules/trip { Trip }
+import ./story/road_lines
+import ./views/panel { Panel }
+
+var current = Trip(roads.road(1))
 
 view Page() {
-  <main class="flow light">
+  <main class="page light">
     <h1>"Luckily We Packed That"</h1>
-    <div style.display="grid" style.grid-template-columns="1fr 1fr 1fr">
-      for stage, trouble in Trouble.all key trouble {
-        <RoadScene
-          trouble={trouble}
-          stage={stage}
-          cargo={[:planks, :goat, :gossip, :tuba, :cake]}
-          answer={none}
-          is_past={false}
-        />
-      }
-    </div>
+    if @current.phase is :facing(trouble) {
+      <Panel
+        caption={road_lines.narration(trouble)}
+        crew={road_lines.crew_line(trouble, @current.day)}
+        stranger={road_lines.challenge(trouble)}
+      >
+        <RoadScene trouble={trouble} stage={0} cargo={[]} answer={none} is_past={false}/>
+      </Panel>
+    }
   </main>
 }

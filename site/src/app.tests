@@ -1,5 +1,5 @@
 import test_tabs { css, open_tab }
 
-test "the truck carries what takes room, and not what the crew knows" with test_tabs {
-  expect open_tab("/").count(css(".at-camel .truck [data-thing]")) == 4
+test "the first trouble shows what the crew lacks" with test_tabs {
+  expect open_tab("/").texts(css(".bubble.crew")) == ["What do you mean, we have no shovel?"]
 }
