@@ -1,0 +1,16 @@
+import ./memory { Memory }
+
+test "the next trouble shows nothing until the player drives on" {
+  answers: List<Answer> = [
+    :remember(Memory { flashback: :planks, start: 540 }),
+    :hard_way,
+    :unpack(:goat),
+  ]
+  expect not Logbook { answers }.replay().day.lacks.has(:permit)
+  expect Logbook { answers, has_driven_on: true }.replay().day.lacks.has(:permit)
+}
+
+test "a forged answer is dropped, with all that follows it" {
+  forged = Logbook { answers: [:hard_way, :unpack(:rope), :hard_way] }.replay()
+  expect forged.episodes.size == 1 and forged.phase == :facing(:engine)
+}

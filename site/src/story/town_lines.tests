@@ -1,0 +1,27 @@
+import ../rules/helpers { day_with }
+import ../rules/town { at }
+
+fn excuse_for(flashback: Flashback, day: Day) -> Text? {
+  excuse(try day.objection(flashback), flashback, day)
+}
+
+test "the small print gives each kind of complication" {
+  expect small_print(:parasol) == "A grandpa comes too, and fills 2 of those crates."
+  expect small_print(:permit) == "We owe a favor at the café, 17:30–18:30."
+  expect small_print(:atlas) == "It leaves us with no planks, for good."
+  expect small_print(:gossip) == "We're banned from Aunt Zuzu's afterward."
+  expect small_print(:cake) == "The bees will catch up with us on the road."
+}
+
+test "an excuse names what's in the way" {
+  day = day_with([
+    (:fireworks, at(9)), (:planks, at(11)), (:magnet, at(12)), (:gossip, at(15)),
+    (:rope, at(10)),
+  ])
+  expect excuse_for(:tuba, day) == "It costs 3 coins, and we have 1."
+  expect excuse_for(:parasol, day) == "It fills 3 crates, and we have room for 2."
+  expect excuse_for(:atlas, day) == "It would leave us with no planks, and we packed that."
+  expect excuse_for(:ice, day) == "The story has shown that we have no ice."
+  expect excuse_for(:shovel, day) == "No gap is long enough while the town hall is open."
+  expect excuse_for(:melons, day) == "There's no time for both it and its favor at 15:00."
+}
