@@ -1,6 +1,7 @@
 @import "stet/look";
 @import "./styles/art.css";
 @import "./styles/panel.css";
+@import "./styles/today.css";
 
 @palette { color: #c93d28; gray: warm }
 

@@ -1,22 +1,26 @@
-import ./art/road_scene { RoadScene }
-import ./rules/roads
-import ./rules/trip { Trip }
-import ./story/road_lines
-import ./views/panel { Panel }
-
-var current = Trip(roads.road(1))
+import widgets/dialog
+import ./game
+import ./views/route { Route }
+import ./views/stage { Moving, Stopped }
 
 view Page() {
-  <main class="page light">
+  <div class="page light">
     <h1>"Luckily We Packed That"</h1>
-    if @current.phase is :facing(trouble) {
-      <Panel
-        caption={road_lines.narration(trouble)}
-        crew={road_lines.crew_line(trouble, @current.day)}
-        stranger={road_lines.challenge(trouble)}
-      >
-        <RoadScene trouble={trouble} stage={0} cargo={[]} answer={none} is_past={false}/>
-      </Panel>
-    }
-  </main>
+    <main id="stage" tabindex="-1"><Crossing/></main>
+    <dialog.ConfirmDialog/>
+  </div>
+}
+
+view Crossing() {
+  <div class="crossing">
+    <section class="today" aria-label="Today">
+      <Route trip={game.current}/>
+      if game.current.phase is :past(episode) {
+        <Moving trip={game.current} episode={episode}/>
+      } else if game.current.phase is :facing(trouble) {
+        // The key drops a choice that's half made, if another tab moves the trip on.
+        <Stopped key={game.log} trip={game.current} trouble={trouble}/>
+      }
+    </section>
+  </div>
 }

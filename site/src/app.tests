@@ -1,5 +1,42 @@
 import test_tabs { css, open_tab }
 
-test "the first trouble shows what the crew lacks" with test_tabs {
-  expect open_tab("/").texts(css(".bubble.crew")) == ["What do you mean, we have no shovel?"]
+with test_tabs
+
+test "the first trouble shows a lack, and offers every flashback but that one" {
+  tab = open_tab("/")
+  expect tab.texts(css(".bubble.crew")) == ["What do you mean, we have no shovel?"]
+  expect tab.texts(css(".offer strong"))
+    == ["Borrowed some planks", "Bought last year's baguette", "Studied conversational Camel"]
+  expect tab.texts(css(".offer:first-child .where")) == ["Scrapyard, open 9:00–16:00"]
+  expect tab.texts(css(".offer:first-child .prices span")) == ["1 h", "0 coins", "3 crates"]
+  expect tab.texts(css(".ruled-out li"))
+    == ["Borrowed the golden shovel The story has shown that we have no shovel."]
+  expect tab.texts(css(".coming")) == ["Up ahead: A dead engine · A seated camel · The border post"]
+}
+
+test "the hard way says what it will rule out, and can be declined" {
+  tab = open_tab("/")
+  tab.click("Do it the hard way")
+  expect tab.has_text(
+    css("dialog"),
+    "no planks, no shovel, no stale baguette, no camel lessons and no goat",
+  )
+  tab.click("Not yet")
+  expect tab.attribute(css(".patience .star-row"), "aria-label") == "2 of 2 stars"
+  tab.click("Do it the hard way")
+  tab.click("Roll up our sleeves")
+  expect tab.is_visible("We dug it out with Otto's hat.") and tab.is_visible("Trouble 1 of 12")
+  expect tab.attribute(css(".patience .star-row"), "aria-label") == "1 of 2 stars"
+}
+
+test "a question that another tab has overtaken doesn't answer the next trouble" {
+  tab = open_tab("/")
+  tab.click("Do it the hard way")
+  other = open_tab("/")
+  other.click("Do it the hard way")
+  other.click("Roll up our sleeves")
+  other.click("Drive on")
+  expect not tab.is_visible("Roll up our sleeves")
+  expect tab.is_visible("The engine coughed, apologized, and died.")
+  expect tab.attribute(css(".patience .star-row"), "aria-label") == "1 of 2 stars"
 }
