@@ -2,6 +2,7 @@
 @import "./styles/art.css";
 @import "./styles/panel.css";
 @import "./styles/today.css";
+@import "./styles/planner.css";
 
 @palette { color: #c93d28; gray: warm }
 
@@ -24,11 +25,19 @@
 }
 
 body {
-  color: var(--ink);
+  min-height: 100dvh;
   background: radial-gradient(#c9914433 1px, transparent 1.4px) 0 0 / 9px 9px, var(--paper);
 }
 
-h1, h2, h3 { font-weight: 700; letter-spacing: 0.02em; text-transform: uppercase; }
+h1, h2, h3 {
+  margin: 0;
+  font-family: var(--font-heading);
+  font-weight: 700;
+  letter-spacing: 0.02em;
+  text-transform: uppercase;
+}
+
+p { margin: 0; }
 [tabindex="-1"]:focus { outline: none; }
 
 button:not(.plain, .ghost), .button {
@@ -43,4 +52,13 @@ button:not(.plain, .ghost), .button {
   &:active:not(:disabled) { box-shadow: none; translate: 0 3px; }
 }
 
-.page { max-width: 82rem; margin-inline: auto; padding: 0.75rem clamp(0.75rem, 2vw, 1.5rem) 2rem; }
+button:not(.plain, .ghost, .primary) { background: var(--sheet); }
+button:not(.plain, .ghost, .primary, :disabled):hover { background: var(--caption); }
+
+.page {
+  max-width: 82rem;
+  margin-inline: auto;
+  padding: 0.75rem clamp(0.75rem, 2vw, 1.5rem) 2rem;
+  background: none;
+  color: var(--ink);
+}

@@ -1,10 +1,11 @@
 import widgets/dialog
 import ./game
+import ./views/planner { Planner }
 import ./views/route { Route }
 import ./views/stage { Moving, Stopped }
 
 view Page() {
-  <div class="page light">
+  <div class="page light" on.keydown.escape={game.drop_draft()}>
     <h1>"Luckily We Packed That"</h1>
     <main id="stage" tabindex="-1"><Crossing/></main>
     <dialog.ConfirmDialog/>
@@ -15,7 +16,9 @@ view Crossing() {
   <div class="crossing">
     <section class="today" aria-label="Today">
       <Route trip={game.current}/>
-      if game.current.phase is :past(episode) {
+      if game.draft is some(draft) {
+        <Planner draft={draft}/>
+      } else if game.current.phase is :past(episode) {
         <Moving trip={game.current} episode={episode}/>
       } else if game.current.phase is :facing(trouble) {
         // The key drops a choice that's half made, if another tab moves the trip on.

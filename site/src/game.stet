@@ -1,12 +1,40 @@
 // The trip that's being played, which is saved in the browser after every choice.
 import storage
+import ./rules/day { Day }
+import ./rules/flashbacks { Flashback }
 import ./rules/logbook { Logbook }
+import ./rules/memory { Memory, Time }
 import ./rules/trip { Answer }
 
-live saved = storage.slot("logbook", Logbook {})
+live saved = storage.slot("logbook", Logbook {}, on.outside_change: { @draft = none })
 
 pub live log = @saved.value
 pub live current = @log.replay()
+
+// A flashback that has been picked, but whose time isn't fixed yet.
+pub var draft: Memory? = none
+
+// Yesterday as it would be with the draft.
+pub live shown_day = with_draft(@current.day, @draft)
+
+fn with_draft(take day: Day, extra: Memory?) -> Day {
+  if extra is some(memory) and day.fits(memory) { day.remember(memory) }
+  day
+}
+
+pub fn pick(flashback: Flashback) {
+  start = @current.day.starts(flashback).first() else return
+  @draft = Memory { flashback, start }
+  show_stage()
+}
+
+pub fn move_draft(to: Time?) {
+  if edit @draft is some(memory) and to is some(start) { memory.start = start }
+}
+
+pub fn drop_draft() {
+  if @draft.take() is not none { show_stage() }
+}
 
 pub fn answer(choice: Answer) {
   if not @current.allows(choice) { return }
@@ -17,6 +45,7 @@ pub fn answer(choice: Answer) {
 pub fn drive_on() { turn_page(Logbook { ..@log, has_driven_on: true }) }
 
 fn turn_page(next: Logbook) {
+  @draft = none
   @saved.set(next)
   show_stage()
 }

@@ -70,3 +70,10 @@
 .stopped.at-wheel .vehicle { transform: translate(50px, 316px) rotate(5deg); }
 .past .vehicle { transform: translate(425px, 322px); }
 .past .obstacle { transform: translate(150px, 320px); }
+
+.street {
+  .sky { fill: #dcd2f5; }
+  .skyline { fill: #bfb0e6; }
+  .ground { fill: #f0e9fb; }
+  .forbidden { stroke: #d1321b; stroke-width: 6; }
+}

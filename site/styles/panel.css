@@ -56,3 +56,7 @@
 
   &.crew::after { left: 70%; }
 }
+
+/* As in any comic, a flashback has round corners. */
+.panel.flashback { --caption: var(--pale-violet); border-radius: 22px; }
+.flashback .bubble.stranger { bottom: 73%; left: 79%; max-width: 40%; }

@@ -114,7 +114,8 @@ pub fn the(place: Place) -> Text {
 // What the complication does, in the terms of the rules.
 pub fn small_print(flashback: Flashback) -> Text {
   match flashback.complication {
-    :tagalong(thing) => "A {noun(thing)} comes too, and fills {thing.bulk} of those crates."
+    :tagalong(thing) =>
+      "A {noun(thing)} comes too, which accounts for {thing.bulk.with_noun("crate", "crates")}."
     :favor(favor) => {
       hours = "{clock(favor.start)}–{clock(favor.start + favor.minutes)}"
       "We owe a favor at {the(favor.place)}, {hours}."

@@ -6,7 +6,7 @@ fn excuse_for(flashback: Flashback, day: Day) -> Text? {
 }
 
 test "the small print gives each kind of complication" {
-  expect small_print(:parasol) == "A grandpa comes too, and fills 2 of those crates."
+  expect small_print(:parasol) == "A grandpa comes too, which accounts for 2 crates."
   expect small_print(:permit) == "We owe a favor at the café, 17:30–18:30."
   expect small_print(:atlas) == "It leaves us with no planks, for good."
   expect small_print(:gossip) == "We're banned from Aunt Zuzu's afterward."

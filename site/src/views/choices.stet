@@ -4,7 +4,6 @@ import widgets/dialog
 import ../art/props { Badge }
 import ../game
 import ../rules/flashbacks { Flashback }
-import ../rules/memory { Memory }
 import ../rules/town { clock, span }
 import ../rules/trip { Answer, Trip }
 import ../rules/troubles { Trouble }
@@ -49,10 +48,7 @@ view Offer(flashback: Flashback) {
     class="plain offer"
     aria-label={@title}
     aria-describedby="terms-{flashback.name}"
-    on.click={game.answer(:remember(Memory {
-      flashback,
-      start: game.current.day.starts(flashback)[0],
-    }))}
+    on.click={game.pick(flashback)}
   >
     <span class="offer-title"><Badge thing={flashback.thing}/><strong>{@title}</strong></span>
     <span class="terms" id="terms-{flashback.name}">

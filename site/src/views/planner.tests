@@ -1,0 +1,65 @@
+import test_tabs { css }
+import ../playing { remember, set_out }
+
+with test_tabs
+
+test "only the times that fit are offered, and the arrows step over the rest" {
+  tab = set_out()
+  remember(tab, "Borrowed some planks", "10:00–11:00")
+  tab.click("Bought fireworks")
+  expect tab.texts(css("option")) == [
+    "8:30–9:15", "8:45–9:30", "9:00–9:45", "11:15–12:00", "11:30–12:15", "11:45–12:30",
+    "12:00–12:45", "12:15–13:00",
+  ]
+  expect tab.is_disabled("Earlier")
+  for _ in 0..4 { tab.click("Later") }
+  tab.click("Earlier")
+  tab.click("That's how it was")
+  expect tab.texts(css(".aftermath p")) == [
+    "That was yesterday at 11:15, at the market. It hit the icehouse. We left town with no ice.",
+  ]
+}
+
+test "the bar and the street clock show the chosen time" {
+  tab = set_out()
+  tab.click("Bought last year's baguette")
+  tab.type("Time", "9:30–10:15")
+  expect tab.attribute(css(".visit.draft"), "style") == "left: 12.5%; width: 6.25%;"
+  expect tab.attribute(css(".hand.eyes"), "transform") == "rotate(285)"
+  expect tab.attribute(css(".hand:not(.eyes)"), "transform") == "rotate(180)"
+}
+
+test "dragging keeps to the times that fit, and stops when the pointer lifts" {
+  tab = set_out()
+  tab.click("Borrowed some planks")
+  bar = css(".planner .day-bar")
+  width = tab.bounding_box(bar).width
+  tab.point_at(bar, width * 0.375, 20.0)
+  tab.pointer_down()
+  expect tab.value("Time") == "12:00"
+  tab.point_at(bar, width * 0.95, 20.0)
+  expect tab.value("Time") == "15:00"
+  tab.pointer_up()
+  tab.point_at(bar, width * 0.2, 20.0)
+  expect tab.value("Time") == "15:00"
+}
+
+test "a flashback that's abandoned leaves no trace" {
+  tab = set_out()
+  before = tab.screen()
+  tab.click("Borrowed some planks")
+  match each(0..3) {
+    0 => tab.click("No, wait")
+    1 => tab.press("escape")
+    else => tab.reload()
+  }
+
+  expect tab.screen() == before
+}
+
+test "a draft is dropped when another tab answers first" {
+  tab = set_out()
+  tab.click("Borrowed some planks")
+  remember(test_tabs.open_tab("/"), "Bought last year's baguette", "9:00–9:45")
+  expect not tab.is_visible("That's how it was") and tab.is_visible("Trouble 2 of 12")
+}
