@@ -3,6 +3,7 @@
 @import "./styles/panel.css";
 @import "./styles/today.css";
 @import "./styles/planner.css";
+@import "./styles/yesterday.css";
 
 @palette { color: #c93d28; gray: warm }
 

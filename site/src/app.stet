@@ -3,6 +3,7 @@ import ./game
 import ./views/planner { Planner }
 import ./views/route { Route }
 import ./views/stage { Moving, Stopped }
+import ./views/yesterday { Yesterday }
 
 view Page() {
   <div class="page light" on.keydown.escape={game.drop_draft()}>
@@ -25,5 +26,6 @@ view Crossing() {
         <Stopped key={game.log} trip={game.current} trouble={trouble}/>
       }
     </section>
+    <Yesterday day={game.shown_day} used_up={game.current.used_up} draft={game.draft}/>
   </div>
 }
