@@ -4,6 +4,7 @@
 @import "./styles/today.css";
 @import "./styles/planner.css";
 @import "./styles/yesterday.css";
+@import "./styles/comics.css";
 
 @palette { color: #c93d28; gray: warm }
 

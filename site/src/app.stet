@@ -1,5 +1,6 @@
 import widgets/dialog
 import ./game
+import ./views/ending { Ending }
 import ./views/planner { Planner }
 import ./views/route { Route }
 import ./views/stage { Moving, Stopped }
@@ -8,7 +9,9 @@ import ./views/yesterday { Yesterday }
 view Page() {
   <div class="page light" on.keydown.escape={game.drop_draft()}>
     <h1>"Luckily We Packed That"</h1>
-    <main id="stage" tabindex="-1"><Crossing/></main>
+    <main id="stage" tabindex="-1">
+      if game.current.is_over() { <Ending trip={game.current}/> } else { <Crossing/> }
+    </main>
     <dialog.ConfirmDialog/>
   </div>
 }

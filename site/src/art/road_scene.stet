@@ -44,7 +44,8 @@ pub view RoadScene(
       }
     </g>
     if answer?.thing() is some(thing) {
-      <Burst thing={thing} x={if is_past { 350 } else { 400 }} y={84}/>
+      (x, y) = if is_past { (350, 84) } else { (424, 156) }
+      <Burst thing={thing} x={x} y={y}/>
     }
   </Desert>
 }

@@ -139,3 +139,12 @@ pub fn Trip.drive_on(edit self) {
 
   if @phase is :past(_) { @phase = meet(edit @day, @ahead.first()) }
 }
+
+pub fn Trip.is_over(self) -> Bool { @phase is :arrived | :stranded }
+
+pub const most_stars: Int = patience + 1
+
+// Reaching the sea earns a star, and the crew keeps any stars of patience that they have left.
+pub fn Trip.stars(self) -> Int {
+  if @phase == :arrived { 1 + @patience_left() } else { 0 }
+}

@@ -6,6 +6,7 @@ pub view Panel(
   crew: Text? = none,
   stranger: Literal? = none,
   ending: Str = "",
+  footnote: Str = "",
   children: view(),
   ...figure,
 ) {
@@ -16,6 +17,6 @@ pub view Panel(
       if crew is some(line) { <p class="bubble crew">{line}</p> }
       if stranger is some(line) { <p class="bubble stranger">{line}</p> }
     </div>
-    if not ending.is_empty() { <p class="ending">{ending}</p> }
+    if not ending.is_empty() { <p class="ending">{ending}<small>{footnote}</small></p> }
   </figure>
 }

@@ -1,0 +1,39 @@
+// The lines that tie the two comics together.
+import ../rules/day { Day, budget, capacity }
+import ../rules/itinerary
+import ../rules/memory { Stop }
+import ../rules/town { clock, span }
+import ../rules/trip { Episode, Trip }
+import ./road_lines
+import ./town_lines
+
+// Where yesterday explains an episode, or else why it doesn't.
+pub fn source(episode: Episode, day: Day) -> Text {
+  thing = episode.answer.thing() else return road_lines.confession(episode.trouble, day)
+  origin = day.memories.first_where(memory => memory.flashback.brings(thing))
+    else panic("a trip only uses what was packed")
+  "{thing.label}: see yesterday, {clock(origin.start)}, at {town_lines.the(origin.flashback.place)}."
+}
+
+// The troubles that an errand turned out to be for.
+pub fn payoff(stop: Stop, trip: Trip) -> Text {
+  :errand(flashback) = stop.activity else return "A favor returned."
+  helped = trip.episodes.filter(
+    episode => episode.answer.thing() is some(thing) and flashback.brings(thing)
+  )
+  "Just in case of: {helped.map(episode => episode.trouble.label.lower_ascii()).join(", ")}."
+}
+
+pub fn evening(day: Day) -> Text {
+  if day.memories.is_empty() { return "We had not left the yard." }
+  coins = (budget - day.coins_left()).with_noun("coin", "coins")
+  crates = (capacity - day.room_left()).with_noun("crate", "crates")
+  "We had walked for {span(itinerary.minutes_walked(day))}, spent {coins} and filled {crates}."
+}
+
+pub table verdict(stars: Int) -> Literal {
+  0    => "If only we had packed that."
+  1    => "Delivered, on blisters alone."
+  2    => "Delivered, with one regret."
+  else => "We thought of everything!"
+}

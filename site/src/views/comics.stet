@@ -1,0 +1,102 @@
+// The two comics that a finished trip leaves behind. Each panel of one points to the other.
+import ../art/desert { Arrival, Campsite, Departure }
+import ../art/road_scene { RoadScene }
+import ../art/street { StopScene, YardScene }
+import ../rules/itinerary { cargo }
+import ../rules/town { clock, day_end, day_start }
+import ../rules/trip { Trip }
+import ../story/comic_lines
+import ../story/road_lines
+import ../story/town_lines
+import ./day_bar { DayBar }
+import ./panel { Panel }
+
+// The truck has its whole load in every panel, since of course it always did.
+pub view CrossingComic(trip: Trip) {
+  live load = cargo(trip.day)
+
+  <section class="comic" id="crossing">
+    <h2>"The Crossing"</h2>
+    <div class="strip">
+      <Panel
+        caption="We left at dawn, with a lighthouse bulb that was due at the sea by dark."
+        crew="Have we got everything?"
+        ending="People laughed at how we had packed."
+      >
+        <Departure cargo={@load}/>
+      </Panel>
+      for stage, episode in trip.episodes key stage {
+        trouble = episode.trouble
+        <Panel
+          caption={road_lines.narration(trouble)}
+          crew={road_lines.crew_line(trouble, trip.day)}
+          stranger={road_lines.challenge(trouble)}
+          ending={road_lines.outcome(episode)}
+          footnote={comic_lines.source(episode, trip.day)}
+        >
+          <RoadScene
+            trouble={trouble}
+            stage={stage}
+            cargo={@load}
+            answer={episode.answer}
+            is_past={false}
+          />
+        </Panel>
+      }
+      if trip.phase == :arrived {
+        <Panel
+          caption="We reached the sea as the first stars came out."
+          ending="All it takes is a little planning."
+          footnote="The end"
+        >
+          <Arrival cargo={@load}/>
+        </Panel>
+      } else {
+        <Panel
+          caption="And that is where we stayed."
+          ending="It's the only desert with a lighthouse, and no ship has hit it yet."
+          footnote="The end"
+        >
+          <Campsite cargo={@load} stage={trip.episodes.size}/>
+        </Panel>
+      }
+    </div>
+  </section>
+}
+
+pub view YesterdayComic(trip: Trip) {
+  <section class="comic" id="day-before">
+    <h2>"The Day Before"</h2>
+    <DayBar day={trip.day}/>
+    <div class="strip">
+      <Panel
+        class="flashback"
+        caption="{clock(day_start)}. We had a whole day to ourselves."
+        stranger="Let's take it easy today."
+        ending="Everyone agreed."
+      >
+        <YardScene time={day_start} cargo={[]} mood={:glad}/>
+      </Panel>
+      for stop in itinerary.stops(trip.day) {
+        <Panel
+          class="flashback"
+          caption="{clock(stop.start)}. {town_lines.narration(stop.activity)}"
+          stranger={town_lines.remark(stop.activity)}
+          ending={town_lines.twist(stop.activity)}
+          footnote={comic_lines.payoff(stop, trip)}
+        >
+          <StopScene stop={stop}/>
+        </Panel>
+      }
+      <Panel
+        class="flashback"
+        caption="{clock(day_end)}. {comic_lines.evening(trip.day)}"
+        stranger="I'm sure we won't need a thing."
+        ending="We slept like sacks."
+        footnote="To be continued, above"
+      >
+        <YardScene time={day_end} cargo={cargo(trip.day)} mood={:worried}/>
+      </Panel>
+    </div>
+  </section>
+}
