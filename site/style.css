@@ -1,6 +1,7 @@
 @import "stet/look";
 @import "./styles/art.css";
 @import "./styles/panel.css";
+@import "./styles/cover.css";
 @import "./styles/today.css";
 @import "./styles/planner.css";
 @import "./styles/yesterday.css";

@@ -1,6 +1,7 @@
-import widgets/dialog
 import ./game
+import ./views/cover { Cover }
 import ./views/ending { Ending }
+import ./views/masthead { Masthead }
 import ./views/planner { Planner }
 import ./views/route { Route }
 import ./views/stage { Moving, Stopped }
@@ -8,11 +9,16 @@ import ./views/yesterday { Yesterday }
 
 view Page() {
   <div class="page light" on.keydown.escape={game.drop_draft()}>
-    <h1>"Luckily We Packed That"</h1>
+    <Masthead/>
     <main id="stage" tabindex="-1">
-      if game.current.is_over() { <Ending trip={game.current}/> } else { <Crossing/> }
+      if not game.log.has_set_out() {
+        <Cover/>
+      } else if game.current.is_over() {
+        <Ending trip={game.current}/>
+      } else {
+        <Crossing/>
+      }
     </main>
-    <dialog.ConfirmDialog/>
   </div>
 }
 

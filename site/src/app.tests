@@ -1,9 +1,30 @@
 import test_tabs { css, open_tab }
+import ./playing { set_out }
 
 with test_tabs
 
-test "the first trouble shows a lack, and offers every flashback but that one" {
+test "a reload comes back to the same panel" {
   tab = open_tab("/")
+  for step in ["Start the engine", "Borrowed some planks", "Drive on"] {
+    tab.click(step)
+    if tab.is_visible("That's how it was") { tab.click("That's how it was") }
+    before = tab.screen()
+    tab.reload()
+    expect tab.screen() == before
+  }
+}
+
+test "the rules can be read in the middle of a flashback, without losing it" {
+  tab = set_out()
+  tab.click("Borrowed some planks")
+  tab.click("How to play")
+  expect tab.has_text(css("dialog"), "12 hours, 14 coins and room for 9 crates")
+  tab.press("escape")
+  expect tab.count(css("dialog")) == 0 and tab.is_visible("When was that?")
+}
+
+test "the first trouble shows a lack, and offers every flashback but that one" {
+  tab = set_out()
   expect tab.texts(css(".bubble.crew")) == ["What do you mean, we have no shovel?"]
   expect tab.texts(css(".offer strong"))
     == ["Borrowed some planks", "Bought last year's baguette", "Studied conversational Camel"]
@@ -15,7 +36,7 @@ test "the first trouble shows a lack, and offers every flashback but that one" {
 }
 
 test "the hard way says what it will rule out, and can be declined" {
-  tab = open_tab("/")
+  tab = set_out()
   tab.click("Do it the hard way")
   expect tab.has_text(
     css("dialog"),
@@ -30,7 +51,7 @@ test "the hard way says what it will rule out, and can be declined" {
 }
 
 test "a question that another tab has overtaken doesn't answer the next trouble" {
-  tab = open_tab("/")
+  tab = set_out()
   tab.click("Do it the hard way")
   other = open_tab("/")
   other.click("Do it the hard way")

@@ -1,7 +1,11 @@
 // Steps that the page tests share.
 import test_tabs { BrowserTab, open_tab }
 
-pub fn set_out() -> BrowserTab { open_tab("/") }
+pub fn set_out() -> BrowserTab {
+  tab = open_tab("/")
+  tab.click("Start the engine")
+  tab
+}
 
 pub fn remember(tab: BrowserTab, title: Str, hours: Str) {
   tab.click(title)

@@ -24,3 +24,5 @@ pub fn Logbook.replay(self) -> Trip {
   if @has_driven_on { played.drive_on() }
   played
 }
+
+pub fn Logbook.has_set_out(self) -> Bool { @has_driven_on or not @answers.is_empty() }

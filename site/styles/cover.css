@@ -1,0 +1,53 @@
+.masthead {
+  display: flex;
+  flex-wrap: wrap;
+  gap: 0.25rem;
+  align-items: center;
+  margin-bottom: 0.7rem;
+
+  h1 {
+    margin-right: auto;
+    padding: 0.15em 0.6em;
+    border: 2px solid var(--ink);
+    background: #ffd24a;
+    box-shadow: 3px 3px 0 var(--ink);
+    font-size: clamp(1.1rem, 4vw, 1.5rem);
+    font-style: italic;
+    rotate: -1.5deg;
+  }
+}
+
+.cover {
+  display: grid;
+  gap: clamp(1.25rem, 6vh, 3.5rem) 2.5rem;
+  align-items: center;
+  margin-top: clamp(1rem, 4vw, 7vh);
+
+  .panel { box-shadow: 6px 6px 0 var(--ink); }
+  .bubble.crew { right: 40%; }
+  .rules { grid-column: 1 / -1; }
+  @media (width >= 62rem) { grid-template-columns: minmax(0, 1fr) 21rem; }
+}
+
+.pitch {
+  display: grid;
+  gap: 0.9rem;
+  justify-items: start;
+
+  h2 { font-size: 2.7rem; line-height: 1; }
+  em { display: block; color: var(--violet); }
+  p { font: 1.2rem/1.35 var(--font-story); }
+  button.primary { margin-top: 0.4rem; font-size: 1.35rem; }
+}
+
+.rules {
+  display: grid;
+  gap: 1rem 1.5rem;
+  grid-template-columns: repeat(auto-fit, minmax(15rem, 1fr));
+  margin: 0;
+  padding: 0;
+
+  li { display: flex; gap: 0.7rem; margin: 0; }
+  h3 { font-size: 1.15rem; }
+  .prop { width: 3.2rem; height: 3.2rem; }
+}
