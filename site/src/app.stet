@@ -1,6 +1,6 @@
 import ./game
 import ./views/cover { Cover }
-import ./views/ending { Ending }
+import ./views/ending { OwnEnding }
 import ./views/masthead { Masthead }
 import ./views/planner { Planner }
 import ./views/route { Route }
@@ -14,7 +14,7 @@ view Page() {
       if not game.log.has_set_out() {
         <Cover/>
       } else if game.current.is_over() {
-        <Ending trip={game.current}/>
+        <OwnEnding/>
       } else {
         <Crossing/>
       }

@@ -1,15 +1,23 @@
 // The trip that's being played, which is saved in the browser after every choice.
+import json { Json }
 import storage
 import ./rules/day { Day }
 import ./rules/flashbacks { Flashback }
 import ./rules/logbook { Logbook }
 import ./rules/memory { Memory, Time }
+import ./rules/roads { RoadNumber }
 import ./rules/trip { Answer }
 
+// The most stars that the player has earned on each road.
+data Records { stars: Map<Int, Int> = Map() }
+Records is Json
+
+live records = storage.slot("records", Records {})
 live saved = storage.slot("logbook", Logbook {}, on.outside_change: { @draft = none })
 
 pub live log = @saved.value
 pub live current = @log.replay()
+pub live is_under_way = not @log.answers.is_empty() and not @current.is_over()
 
 // A flashback that has been picked, but whose time isn't fixed yet.
 pub var draft: Memory? = none
@@ -42,7 +50,15 @@ pub fn answer(choice: Answer) {
   turn_page(Logbook { road: @log.road, answers, has_driven_on: false })
 }
 
-pub fn drive_on() { turn_page(Logbook { ..@log, has_driven_on: true }) }
+pub fn drive_on() {
+  turn_page(Logbook { ..@log, has_driven_on: true })
+  (road, stars) = (@log.road, @current.stars())
+  if stars > best_stars(road) { @records.change(it => it.stars[road] = stars) }
+}
+
+pub fn start(road: RoadNumber) { turn_page(Logbook { road, has_driven_on: true }) }
+
+pub fn best_stars(road: RoadNumber) -> Int { @records.value.stars.get(road) else 0 }
 
 fn turn_page(next: Logbook) {
   @draft = none

@@ -34,3 +34,5 @@
   .caption { min-height: 3.95em; align-content: center; }
   small { display: block; color: var(--violet); font: 700 0.75rem/1.4 var(--font-sans); }
 }
+
+.next-steps { display: flex; flex-wrap: wrap; gap: 0.7rem; justify-content: center; margin-top: 0.5rem; }

@@ -1,0 +1,33 @@
+import widgets/dialog
+import ../game
+import ../rules/roads { road_count }
+import ../rules/trip { most_stars }
+import ./route { Stars }
+
+pub view RoadPicker(on.close) {
+  <dialog.Dialog aria-label="Choose a road" on.close={on.close()}>
+    <h2>"Choose a road"</h2>
+    <p>
+      "Each has its own troubles, and every one can be crossed with three stars."
+      if game.is_under_way { <b>" Choosing one ends the trip that you're on."</b> }
+    </p>
+    <div class="roads">
+      for number in 1..=road_count {
+        best = game.best_stars(number)
+        <button
+          class="plain"
+          aria-label="Road {number}, best {best.with_noun("star", "stars")}"
+          aria-current={if number == game.log.road { "true" }}
+          on.click={
+            on.close()
+            game.start(number)
+          }
+        >
+          "{number}"
+          <Stars count={best} out_of={most_stars}/>
+        </button>
+      }
+    </div>
+    <footer><button on.click={on.close()}>"Never mind"</button></footer>
+  </dialog.Dialog>
+}
