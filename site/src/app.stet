@@ -1,6 +1,8 @@
+import router
+import widgets/toasts
 import ./game
 import ./views/cover { Cover }
-import ./views/ending { OwnEnding }
+import ./views/ending { OwnEnding, SharedEnding }
 import ./views/masthead { Masthead }
 import ./views/planner { Planner }
 import ./views/route { Route }
@@ -11,7 +13,9 @@ view Page() {
   <div class="page light" on.keydown.escape={game.drop_draft()}>
     <Masthead/>
     <main id="stage" tabindex="-1">
-      if not game.log.has_set_out() {
+      if router.query("comic") is some(code) {
+        <SharedEnding code={code}/>
+      } else if not game.log.has_set_out() {
         <Cover/>
       } else if game.current.is_over() {
         <OwnEnding/>
@@ -19,6 +23,7 @@ view Page() {
         <Crossing/>
       }
     </main>
+    <toasts.ToastList/>
   </div>
 }
 

@@ -1,5 +1,6 @@
 // The trip that's being played, which is saved in the browser after every choice.
 import json { Json }
+import router
 import storage
 import ./rules/day { Day }
 import ./rules/flashbacks { Flashback }
@@ -56,7 +57,11 @@ pub fn drive_on() {
   if stars > best_stars(road) { @records.change(it => it.stars[road] = stars) }
 }
 
-pub fn start(road: RoadNumber) { turn_page(Logbook { road, has_driven_on: true }) }
+// Someone who has never set out sees the cover first, since it has the rules.
+pub fn start(road: RoadNumber) {
+  if router.query("comic") is not none { router.push("/") }
+  turn_page(Logbook { road, has_driven_on: @log.has_set_out() })
+}
 
 pub fn best_stars(road: RoadNumber) -> Int { @records.value.stars.get(road) else 0 }
 

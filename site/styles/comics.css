@@ -36,3 +36,11 @@
 }
 
 .next-steps { display: flex; flex-wrap: wrap; gap: 0.7rem; justify-content: center; margin-top: 0.5rem; }
+
+@media print {
+  body { background: none; }
+  .masthead button, .verdict { display: none; }
+  .finale { display: block; zoom: 0.6; print-color-adjust: exact; }
+  .comic { border: 0; box-shadow: none; }
+  #day-before { break-before: page; }
+}

@@ -1,5 +1,5 @@
-import test_tabs { css }
-import ../playing { cross, get_stranded, set_out }
+import test_tabs { css, open_tab }
+import ../playing { cross, get_stranded, remember, set_out }
 
 with test_tabs
 
@@ -34,4 +34,27 @@ test "a stranded crew gets its comics too, even with no flashbacks" {
   expect tab.is_visible("And that is where we stayed.") and tab.count(css("#crossing .panel")) == 5
   expect tab.is_visible("We had no melons, no camel lessons, no costumes, no tuba and no goat.")
   expect tab.is_visible("20:00. We had not left the yard.")
+}
+
+const stranded_link = "/?comic=1-hard_way-hard_way-give_up"
+
+test "a copied link shows a friend the same comics, and lets them try the road" {
+  tab = set_out()
+  get_stranded(tab)
+  tab.click("Copy a link")
+  expect tab.copied() is some(link) and link.ends_with(stranded_link)
+  friend = open_tab(stranded_link, browser: "phone")
+  expect friend.texts(css(".panel")) == tab.texts(css(".panel"))
+  friend.click("Try road 1 myself")
+  expect friend.address() == "/" and friend.is_visible("Start the engine")
+}
+
+test "a link, good or bad, leaves the reader's own trip alone" {
+  tab = set_out()
+  remember(tab, "Borrowed some planks", "9:00–10:00")
+  (link, way_back) =
+    each((stranded_link, "Back to my own trip"), ("/?comic=1-goat", "Go to the game"))
+  tab.visit(link)
+  tab.click(way_back)
+  expect tab.is_visible("Trouble 2 of 12")
 }

@@ -1,4 +1,6 @@
 import icons { Icon }
+import ../game
+import ../rules/roads { road_count }
 import ./help { HelpDialog }
 import ./road_picker { RoadPicker }
 
@@ -12,7 +14,7 @@ pub view Masthead() {
       <Icon name={icons.book_open}/>"How to play"
     </button>
     <button class="ghost" on.click={@is_picking = true}>
-      <Icon name={icons.signpost}/>"Roads"
+      <Icon name={icons.signpost}/>"Road {game.log.road} of {road_count}"
     </button>
   </header>
   if @is_picking { <RoadPicker on.close={@is_picking = false}/> }

@@ -11,7 +11,7 @@ test "a road keeps its best result, through a worse try and a reload" {
   tab.reload()
   tab.click("On to road 2")
   expect tab.is_visible("The horizon stood up and came toward us.")
-  tab.click("Roads")
+  tab.click("Road 2 of 40")
   expect tab.is_visible("Road 1, best 3 stars") and tab.is_visible("Road 2, best 0 stars")
 }
 
@@ -19,7 +19,7 @@ test "changing roads in the middle warns first, and then clears yesterday" {
   tab = set_out()
   remember(tab, "Borrowed some planks", "9:00–10:00")
   tab.click("Bought fireworks")
-  tab.click("Roads")
+  tab.click("Road 1 of 40")
   expect tab.is_visible("Choosing one ends the trip that you're on.")
   tab.click("Road 2, best 0 stars")
   expect tab.texts(css(".gauges dd")) == ["12 h", "14 of 14", "9 of 9"]
