@@ -6,6 +6,7 @@
 @import "./styles/planner.css";
 @import "./styles/yesterday.css";
 @import "./styles/comics.css";
+@import "./styles/motion.css";
 
 @palette { color: #c93d28; gray: warm }
 
@@ -57,6 +58,10 @@ button:not(.plain, .ghost), .button {
 
 button:not(.plain, .ghost, .primary) { background: var(--sheet); }
 button:not(.plain, .ghost, .primary, :disabled):hover { background: var(--caption); }
+
+dialog { border: var(--outline); background: var(--sheet); }
+dialog h2 { font-size: 1.5rem; }
+dialog > :is(h2, p) { margin-bottom: 0.75rem; }
 
 .page {
   max-width: 82rem;

@@ -1,5 +1,5 @@
 import test_tabs { css, open_tab }
-import ./playing { set_out }
+import ./playing { remember, set_out }
 
 with test_tabs
 
@@ -28,7 +28,7 @@ test "the first trouble shows a lack, and offers every flashback but that one" {
   expect tab.texts(css(".bubble.crew")) == ["What do you mean, we have no shovel?"]
   expect tab.texts(css(".offer strong"))
     == ["Borrowed some planks", "Bought last year's baguette", "Studied conversational Camel"]
-  expect tab.texts(css(".offer:first-child .where")) == ["Scrapyard, open 9:00–16:00"]
+  expect tab.texts(css(".offer:first-child .where")) == ["Scrapyard, open 9–16"]
   expect tab.texts(css(".offer:first-child .prices span")) == ["1 h", "0 coins", "3 crates"]
   expect tab.texts(css(".ruled-out li"))
     == ["Borrowed the golden shovel The story has shown that we have no shovel."]
@@ -60,4 +60,41 @@ test "a question that another tab has overtaken doesn't answer the next trouble"
   expect not tab.is_visible("Roll up our sleeves")
   expect tab.is_visible("The engine coughed, apologized, and died.")
   expect tab.attribute(css(".patience .star-row"), "aria-label") == "1 of 2 stars"
+}
+
+test "the second half of a double click doesn't press the button that has appeared under it" {
+  tab = set_out()
+  remember(tab, "Borrowed some planks", "9:00–10:00")
+  tab.click("Bought fireworks")
+  tab.click("That's how it was")
+  pressed = tab.bounding_box("Drive on")
+  tab.double_click("Drive on")
+  goat = tab.bounding_box("Use the goat")
+  expect goat.y < pressed.y + pressed.height / 2.0 < goat.y + goat.height
+}
+
+test "every screen fits a small phone" {
+  set_time_limit(120s)
+  tab = open_tab("/")
+  tab.resize(340, 700)
+  for step in ["Start the engine", "Borrowed some planks", "That's how it was", "Drive on"] {
+    expect not tab.overflows_horizontally(css("html"))
+    tab.click(step)
+  }
+
+  tab.visit("/?comic=1-hard_way-hard_way-give_up")
+  expect not tab.overflows_horizontally(css("html"))
+}
+
+test "a save that can't be read starts a new game" {
+  tab = set_out()
+  tab.store(:local, "logbook", each("[", `{"road": 99, "has_driven_on": true}`))
+  tab.reload()
+  tab.click("Start the engine")
+  expect tab.is_visible("Trouble 1 of 12")
+}
+
+test "the page survives being poked at random" {
+  set_time_limit(120s)
+  expect set_out().run_random_steps(150) succeeds
 }

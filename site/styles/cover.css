@@ -15,6 +15,11 @@
     font-style: italic;
     rotate: -1.5deg;
   }
+
+  /* On a phone, the buttons' words are left to screen readers. */
+  @media (width < 36rem) {
+    button span { position: absolute; width: 1px; overflow: hidden; clip-path: inset(50%); }
+  }
 }
 
 .cover {
@@ -24,7 +29,6 @@
   margin-top: clamp(1rem, 4vw, 7vh);
 
   .panel { box-shadow: 6px 6px 0 var(--ink); }
-  .bubble.crew { right: 40%; }
   .rules { grid-column: 1 / -1; }
   @media (width >= 62rem) { grid-template-columns: minmax(0, 1fr) 21rem; }
 }
@@ -34,7 +38,7 @@
   gap: 0.9rem;
   justify-items: start;
 
-  h2 { font-size: 2.7rem; line-height: 1; }
+  h2 { font-size: 2.45rem; line-height: 1; }
   em { display: block; color: var(--violet); }
   p { font: 1.2rem/1.35 var(--font-story); }
   button.primary { margin-top: 0.4rem; font-size: 1.35rem; }
@@ -55,7 +59,7 @@
 .roads {
   display: grid;
   gap: 0.4rem;
-  grid-template-columns: repeat(auto-fill, minmax(3rem, 1fr));
+  grid-template-columns: repeat(auto-fill, minmax(2.6rem, 1fr));
 
   button {
     display: grid;

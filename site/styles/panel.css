@@ -25,7 +25,6 @@
 .bubble {
   position: absolute;
   bottom: 76%;
-  max-width: 44%;
   margin: 0;
   padding: 0.4em 0.9em;
   border: 2px solid var(--ink);
@@ -35,17 +34,17 @@
   text-align: center;
   text-transform: uppercase;
   text-wrap: balance;
-  translate: -50% 0;
   width: max-content;
 
-  &.crew { left: 30%; }
-  &.stranger { left: 76%; }
+  /* Each is anchored at the end that has its tail, which then stays over the speaker. */
+  &.crew { right: 54%; max-width: 44%; }
+  &.stranger { bottom: 69%; left: 64%; max-width: 35%; }
 
   &::after {
     content: "";
     position: absolute;
     top: calc(100% - 0.4em);
-    left: 36%;
+    left: 1.5em;
     width: 0.9em;
     height: 0.9em;
     border: solid var(--ink);
@@ -54,9 +53,10 @@
     transform: scaleY(1.4) rotate(45deg);
   }
 
-  &.crew::after { left: 70%; }
+  &.crew::after { right: 1.2em; left: auto; }
 }
 
 /* As in any comic, a flashback has round corners. */
 .panel.flashback { --caption: var(--pale-violet); border-radius: 22px; }
-.flashback .bubble.stranger { bottom: 73%; left: 79%; max-width: 40%; }
+.flashback .bubble.stranger { inset: auto 13% 74% auto; max-width: 44%; }
+.flashback .bubble.stranger::after { right: 1.6em; left: auto; }

@@ -4,6 +4,12 @@
 .today, .choices { display: grid; gap: 0.7rem; grid-template-columns: minmax(0, 1fr); }
 .today h2 { font-size: 1.3rem; }
 
+/* On a short, wide screen the caption goes beside the picture, to leave room for the choices. */
+@media (width >= 62rem) and (height < 48rem) {
+  .today .panel { display: grid; grid-template-columns: 1fr 2.4fr; }
+  .today .caption { align-content: center; border-right: var(--outline); border-bottom: 0; font-size: 1.3rem; }
+}
+
 .route {
   display: flex;
   flex-wrap: wrap;
@@ -37,6 +43,9 @@
   .lit svg { fill: #ffc72e; }
 }
 
+/* The gauges are repeated by the choices unless yesterday is in view beside them. */
+@media (width >= 62rem) { .reminder { display: none; } }
+
 .offers { display: grid; gap: 0.7rem; grid-template-columns: repeat(auto-fit, minmax(11.5rem, 1fr)); }
 
 .offer, .at-hand {
@@ -67,7 +76,7 @@
   .prop { width: 3rem; height: 3rem; }
   .terms { display: grid; gap: 0.3rem; font-size: 0.85rem; }
   .where { color: var(--faded-ink); }
-  .prices { display: flex; flex-wrap: wrap; gap: 0.1rem 0.7rem; font-weight: 700; }
+  .prices { display: flex; flex-wrap: wrap; gap: 0.1rem 0.5rem; font: 700 0.95rem var(--font-heading); }
   .prices span { display: flex; gap: 0.2rem; align-items: center; }
   .catch { padding-top: 0.3rem; border-top: 1px dashed var(--faded-ink); }
 }

@@ -71,7 +71,7 @@ pub view Departure(cargo: List<Thing>) {
     <path class="brown" d="M676 290v-100h10v100z"/>
     <path class="white" d="M610 176h132l24 24-24 24H610z"/>
     <text x="682" y="208" font-size="22">"SEA 400 MI"</text>
-    <g class="rolling" transform="translate(150 322)">
+    <g class="rolling" transform="translate(76 322)">
       <Dust/>
       <Truck cargo={cargo} mood={:glad}/>
     </g>

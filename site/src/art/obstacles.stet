@@ -31,11 +31,12 @@ pub view Obstacle(trouble: Trouble, is_solved: Bool) {
 
 view SoftSand(is_solved: Bool) {
   if is_solved {
-    <path class="tan" d="M-110 4q20-34 44-14q60 22 130 0q26-20 46 14q-110 30-220 0z"/>
+    <ellipse class="brown" cx="-20" cy="4" rx="100" ry="17"/>
+    <path class="sand" d="M-140 16q16-34 50-12q70 18 140 0q30-22 50 12q-120 26-240 0z"/>
   } else {
     <path class="tan" d="M-590 44q40-66 110-50t140 0q50-30 110-20q60-30 100 20q50 10 70 50z"/>
-    <Vulture/>
   }
+  <Vulture/>
 }
 
 view Vulture() {

@@ -17,11 +17,11 @@ pub view TownMap(day: Day) {
 
   <svg
     class="art town-map"
-    viewBox="0 0 350 198"
+    viewBox="0 0 360 198"
     role="img"
     aria-label="A map of the town, with the crew's route"
   >
-    <path class="streets" d="M0 58h350M0 120h350M0 182h350M18 0v198M132 0v198M246 0v198"/>
+    <path class="streets" d="M0 58h360M0 120h360M0 182h360M18 0v198M132 0v198M246 0v198"/>
     for place in Place.all { <Block place={place}/> }
     <path class="footsteps" d={itinerary.walks(day).map(along_streets).join("")}/>
     for place in Place.all {
@@ -36,9 +36,7 @@ view Block(place: Place) {
   <g transform="translate({corner(place).0} {corner(place).1})">
     <g transform="translate(27 -8) scale(.17)" stroke-width="8"><Building place={place}/></g>
     <text x="78" y="-28" font-size="11.5">{place.label}</text>
-    <text class="hours" x="78" y="-14" font-size="11.5">
-      "{place.opens / 60}–{place.closes / 60}"
-    </text>
+    <text class="hours" x="78" y="-14" font-size="11.5">{place.hours()}</text>
   </g>
 }
 

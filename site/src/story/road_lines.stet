@@ -34,12 +34,12 @@ pub table challenge(trouble: Trouble) -> Literal? {
   :camel     => "Hmph."
   :bandit    => "Your bulb or your life!"
   :engine    => "Don't mind me."
-  :wedding   => "Nobody passes without a contribution!"
+  :wedding   => "What did you bring us?"
   :sphinx    => "Tell me something I don't know."
   :hermit    => "I am NOT in a mood!"
   :film      => "Cut! Who ordered a truck?"
   :bees      => "We'd like a wordzzz."
-  :mayor     => "I have a post office to open! Where's my shovel?"
+  :mayor     => "That is MY shovel!"
   :gorge or :sandstorm or :signpost or :wheel or :dune or :boulder => none
 }
 
@@ -83,7 +83,7 @@ table hard_way(trouble: Trouble) -> Literal {
   :boulder   => "We wore it down with a teaspoon."
   :film      => "We played a rock formation for ninety takes."
   :bees      => "We let them make their points, one at a time."
-  :mayor     => "We heard the whole post office speech. Twice."
+  :mayor     => "We heard his speech on civic property. Twice."
 }
 
 pub fn outcome(episode: Episode) -> Literal {

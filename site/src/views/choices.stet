@@ -4,11 +4,12 @@ import widgets/dialog
 import ../art/props { Badge }
 import ../game
 import ../rules/flashbacks { Flashback }
-import ../rules/town { clock, span }
+import ../rules/town { span }
 import ../rules/trip { Answer, Trip }
 import ../rules/troubles { Trouble }
 import ../story/road_lines
 import ../story/town_lines
+import ./yesterday { Gauges }
 
 pub view Choices(trip: Trip, trouble: Trouble) {
   live offers = trip.offers(trouble)
@@ -29,6 +30,7 @@ pub view Choices(trip: Trip, trouble: Trouble) {
       if @offers.is_empty() { "No flashback fits" } else { "Luckily, yesterday we…" }
     </h2>
     if not @offers.is_empty() {
+      <div class="reminder"><Gauges day={trip.day}/></div>
       <div class="offers">
         for flashback in @offers { <Offer flashback={flashback}/> }
       </div>
@@ -52,7 +54,7 @@ view Offer(flashback: Flashback) {
   >
     <span class="offer-title"><Badge thing={flashback.thing}/><strong>{@title}</strong></span>
     <span class="terms" id="terms-{flashback.name}">
-      <span class="where">"{@place.label}, open {clock(@place.opens)}–{clock(@place.closes)}"</span>
+      <span class="where">"{@place.label}, open {@place.hours()}"</span>
       <span class="prices">
         <span><Icon name={icons.clock}/>{span(flashback.minutes)}</span>
         <span><Icon name={icons.coins}/>{flashback.cost.with_noun("coin", "coins")}</span>

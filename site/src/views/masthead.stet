@@ -11,10 +11,10 @@ pub view Masthead() {
   <header class="masthead">
     <h1>"Luckily We Packed That"</h1>
     <button class="ghost" on.click={@is_helping = true}>
-      <Icon name={icons.book_open}/>"How to play"
+      <Icon name={icons.book_open}/><span>"How to play"</span>
     </button>
     <button class="ghost" on.click={@is_picking = true}>
-      <Icon name={icons.signpost}/>"Road {game.log.road} of {road_count}"
+      <Icon name={icons.signpost}/><span>"Road {game.log.road} of {road_count}"</span>
     </button>
   </header>
   if @is_picking { <RoadPicker on.close={@is_picking = false}/> }

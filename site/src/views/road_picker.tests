@@ -22,6 +22,6 @@ test "changing roads in the middle warns first, and then clears yesterday" {
   tab.click("Road 1 of 40")
   expect tab.is_visible("Choosing one ends the trip that you're on.")
   tab.click("Road 2, best 0 stars")
-  expect tab.texts(css(".gauges dd")) == ["12 h", "14 of 14", "9 of 9"]
+  expect tab.texts(css(".yesterday .gauges dd")) == ["12 h", "14 of 14", "9 of 9"]
   expect tab.texts(css(".lacks li")) == ["No compass"]
 }

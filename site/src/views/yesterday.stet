@@ -24,7 +24,7 @@ pub view Yesterday(day: Day, used_up: List<Thing>, draft: Memory?) {
   </aside>
 }
 
-view Gauges(day: Day) {
+pub view Gauges(day: Day) {
   live minutes = itinerary.minutes_free(day)
 
   <dl class="gauges">

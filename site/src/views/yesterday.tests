@@ -5,7 +5,7 @@ with test_tabs
 
 test "yesterday starts out blank" {
   tab = set_out()
-  expect tab.texts(css(".gauges dd")) == ["12 h", "14 of 14", "9 of 9"]
+  expect tab.texts(css(".yesterday .gauges dd")) == ["12 h", "14 of 14", "9 of 9"]
   expect tab.is_visible("Nobody remembers a thing about it yet.")
   expect tab.texts(css(".lacks li")) == ["No shovel"]
 }
@@ -17,7 +17,7 @@ test "the gauges, the diary, the map and the truck all follow the flashbacks" {
   tab.click("Use the goat")
 
   // The stops take 225 minutes, and the walks 30 + 15 + 30 + 45.
-  expect tab.texts(css(".gauges dd")) == ["6 h 15 min", "13 of 14", "6 of 9"]
+  expect tab.texts(css(".yesterday .gauges dd")) == ["6 h 15 min", "13 of 14", "6 of 9"]
   expect tab.texts(css(".diary li")) == [
     "11:00–12:45 Had lunch with the mechanic's aunt",
     "14:00–15:00 Borrowed some planks",
@@ -35,7 +35,7 @@ test "the gauges, the diary, the map and the truck all follow the flashbacks" {
 test "a draft shows what it would cost and rule out" {
   tab = set_out()
   tab.click("Bought last year's baguette")
-  expect tab.texts(css(".gauges dd")) == ["10 h 15 min", "13 of 14", "8 of 9"]
+  expect tab.texts(css(".yesterday .gauges dd")) == ["10 h 15 min", "13 of 14", "8 of 9"]
   expect tab.texts(css(".lacks li")) == ["No shovel", "No cake"]
   expect tab.texts(css(".diary .draft")) == ["8:30–9:15 Bought last year's baguette"]
 }
