@@ -66,14 +66,14 @@ view Horizon(stage: Int) {
   </g>
 }
 
-pub view Departure(cargo: List<Thing>) {
+pub view Departure(cargo: List<Thing>, has_tarp: Bool = false) {
   <Desert light={:dawn} stage={1} label="The truck leaves town at dawn">
     <path class="brown" d="M676 290v-100h10v100z"/>
     <path class="white" d="M610 176h132l24 24-24 24H610z"/>
     <text x="682" y="208" font-size="22">"SEA 400 MI"</text>
     <g class="rolling" transform="translate(76 322)">
       <Dust/>
-      <Truck cargo={cargo} mood={:glad}/>
+      <Truck cargo={cargo} mood={:glad} has_tarp={has_tarp}/>
     </g>
   </Desert>
 }

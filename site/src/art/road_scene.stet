@@ -21,6 +21,7 @@ pub view RoadScene(
   cargo: List<Thing>,
   answer: Answer?,
   is_past: Bool,
+  has_tarp: Bool = false,
 ) {
   live label = "{trouble.label}, {if is_past { "left behind" } else { "stopping the truck" }}"
 
@@ -35,6 +36,7 @@ pub view RoadScene(
         if is_past { <Dust/> }
         <Truck
           cargo={cargo}
+          has_tarp={has_tarp}
           mood={mood_after(answer)}
           has_front_wheel={is_past or trouble != :wheel}
         />

@@ -7,13 +7,16 @@ import ./props { Prop }
 pub view Truck(
   cargo: List<Thing>,
   mood: Mood?,
+  has_tarp: Bool = false,
   has_bulb: Bool = true,
   has_front_wheel: Bool = true,
 ) {
   <g class="truck">
     <g class="bodywork">
       if has_bulb { <g transform="translate(222 -146)"><Bulb/></g> }
-      <Pile things={cargo.filter(thing => thing.bulk > 0)}/>
+      bulky = cargo.filter(thing => thing.bulk > 0)
+      if has_tarp { <Tarp height={64 + bulky.size.ceil_div(3) * 36}/> }
+      <Pile things={bulky}/>
       <path class="brown" d="M0 -70h166v34H0zM0 -53h166M28 -70v34M138 -70v34"/>
       <path class="red" d="M164 -34v-100q0-12 12-12h92q11 0 14 12l10 46h38q16 0 16 18v36z"/>
       <path class="frost" d="M174 -136h96l10 50H174z"/>
@@ -31,6 +34,14 @@ view Passengers(mood: Mood) {
   <g transform="translate(192 -103) scale(.72)"><Head who={:otto} mood={mood}/></g>
   <g transform="translate(224 -99) scale(.62)"><Head who={:pip} mood={mood}/></g>
   <g transform="translate(255 -102) scale(.76)"><Head who={:marge} mood={mood}/></g>
+}
+
+// An empty bed would itself show a lack, so a tarp covers whatever hasn't been remembered yet.
+view Tarp(height: Int) {
+  <g class="tarp" transform="translate(0 -70)">
+    <path class="purple" d="M4 0Q6 {-height} 50 {-height}q24 0 36 12Q160 {-height} 162 0z"/>
+    <text x="52" y={42 - height} font-size="44">"?"</text>
+  </g>
 }
 
 // The cargo is stacked three across, and none too straight.

@@ -8,7 +8,7 @@ pub view Cover() {
   <div class="cover">
     <div class="panel">
       <div class="picture">
-        <Departure cargo={[]}/>
+        <Departure cargo={[]} has_tarp={true}/>
         <p class="bubble crew">"Does anyone remember what we packed?"</p>
       </div>
     </div>

@@ -36,6 +36,13 @@ test "a stranded crew gets its comics too, even with no flashbacks" {
   expect tab.is_visible("20:00. We had not left the yard.")
 }
 
+test "a tarp hides the unremembered cargo until the trip is over" {
+  tab = set_out()
+  expect tab.count(css(".tarp")) == 1
+  get_stranded(tab)
+  expect tab.count(css(".tarp")) == 0
+}
+
 const stranded_link = "/?comic=1-hard_way-hard_way-give_up"
 
 test "a copied link shows a friend the same comics, and lets them try the road" {

@@ -21,6 +21,7 @@ pub view Stopped(trip: Trip, trouble: Trouble) {
       trouble={trouble}
       stage={trip.episodes.size}
       cargo={cargo(trip.day)}
+      has_tarp={trip.day.room_left() > 0}
       answer={none}
       is_past={false}
     />
@@ -34,6 +35,7 @@ pub view Moving(trip: Trip, episode: Episode) {
       trouble={episode.trouble}
       stage={trip.episodes.size - 1}
       cargo={cargo(trip.day)}
+      has_tarp={trip.day.room_left() > 0}
       answer={episode.answer}
       is_past={true}
     />
