@@ -83,7 +83,7 @@ pub view StopScene(stop: Stop) {
 
   <Street place={stop.place} time={stop.start}>
     <g transform="translate(150 334) scale(1.35)"><Crew mood={@moods.0} x={0}/></g>
-    <Person who={look_of(stop.place).keeper} mood={@moods.1} x={650} y={338} scale={1.4}/>
+    <Person who={host_of(stop)} mood={@moods.1} x={650} y={338} scale={1.4}/>
     match stop.activity {
       :errand(flashback) => {
         <Burst thing={flashback.thing} x={280} y={92}/>
@@ -101,7 +101,18 @@ pub view StopScene(stop: Stop) {
   </Street>
 }
 
-// How the crew and the keeper feel about it.
+fn host_of(stop: Stop) -> Character {
+  match stop.activity {
+    :favor(:recital) => :zuzu
+    :favor(:poetry) => :mayor
+    else => look_of(stop.place).keeper
+  }
+}
+
+expect host_of(memory.appointment(:recital)) == :zuzu
+expect host_of(memory.appointment(:play)) == :actor
+
+// How the crew and the host feel about it.
 fn moods_at(activity: Activity) -> (Mood, Mood) {
   :errand(flashback) = activity else return (:cross, :glad)
   match flashback.complication {

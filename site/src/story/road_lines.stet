@@ -94,7 +94,7 @@ pub fn outcome(episode: Episode) -> Literal {
   if episode.answer is :hard_way {
     hard_way(episode.trouble)
   } else {
-    "Marge turned off the engine."
+    "Marge pulled the handbrake."
   }
 }
 

@@ -55,7 +55,7 @@ pub table narration(activity: Activity) -> Literal {
   :favor(:play)         => "We went on in the second act, as a hedge."
 }
 
-// What's said by whoever keeps the place.
+// What's said by whoever the crew has come to see.
 pub table remark(activity: Activity) -> Literal {
   :errand(:planks)      => "And whatever's on them."
   :errand(:magnet)      => "Mind your fillings."
