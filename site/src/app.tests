@@ -1,5 +1,5 @@
 import test_tabs { css, open_tab }
-import ./playing { remember, set_out }
+import ./playing { remember, set_out, use }
 
 with test_tabs
 
@@ -97,4 +97,14 @@ test "a save that can't be read starts a new game" {
 test "the page survives being poked at random" {
   set_time_limit(120s)
   expect set_out().run_random_steps(150) succeeds
+}
+
+test "a pursuer joins the road ahead" {
+  tab = set_out()
+  remember(tab, "Borrowed some planks", "14:00–15:00")
+  remember(tab, "Bought fireworks", "12:00–12:45")
+  use(tab, "goat")
+  remember(tab, "Ordered a honey cake", "9:00–10:00")
+  expect tab.is_visible("Trouble 5 of 13")
+  expect tab.texts(css(".coming")) == ["Up ahead: A sunburnt hermit · The bees · The gorge"]
 }

@@ -62,3 +62,9 @@ test "a pursuer catches up after two more troubles, or else at the end of the ro
   expect played([:boulder], [remember(:shovel, 10)]).phase == :facing(:mayor)
   expect played([:boulder], [remember(:rope, 10)]).phase == :arrived
 }
+
+test "each time that the crew takes the hard way costs a star" {
+  expect played([:boulder], [remember(:rope, 10)]).stars() == 3
+  expect played([:boulder], [:hard_way]).stars() == 2
+  expect played([:boulder, :camel], [:hard_way, :hard_way]).stars() == 1
+}

@@ -63,3 +63,22 @@ test "a draft is dropped when another tab answers first" {
   remember(test_tabs.open_tab("/"), "Bought last year's baguette", "9:00–9:45")
   expect not tab.is_visible("That's how it was") and tab.is_visible("Trouble 2 of 12")
 }
+
+test "the bar draws the walks and the green gaps to scale" {
+  tab = set_out()
+  tab.click("Studied conversational Camel")
+  tab.type("Time", "15:00–17:00")
+  expect hours_covered(tab, ".walk") == [(14, 15), (17, 18)]
+  gaps = hours_covered(tab, ".gap")
+  expect gaps.first() == some((13, 15)) and gaps.last() == some((16, 18))
+}
+
+fn hours_covered(tab: test_tabs.BrowserTab, selector: Str) -> List<(Int, Int)> {
+  bar = tab.bounding_box(css(".day-bar"))
+  tab.bounding_boxes(css(selector))
+    .map(box => (hour_at(bar, box.x), hour_at(bar, box.x + box.width)))
+}
+
+fn hour_at(bar: test_tabs.BoundingBox, x: F64) -> Int {
+  (8.0 + 12.0 * (x - bar.x) / bar.width).round().to_int() else panic("the bar has no width")
+}

@@ -18,6 +18,11 @@ test "the gauges, the diary, the map and the truck all follow the flashbacks" {
 
   // The stops take 225 minutes, and the walks 30 + 15 + 30 + 45.
   expect tab.texts(css(".yesterday .gauges dd")) == ["6 h 15 min", "13 of 14", "6 of 9"]
+  for (gauge, percent) in [(1, 52), (2, 92), (3, 66)] {
+    level = css(".yesterday .gauges > :nth-child({gauge}) .tank span")
+    expect tab.attribute(level, "style") == "width: {percent}%;"
+  }
+
   expect tab.texts(css(".diary li")) == [
     "11:00–12:45 Had lunch with the mechanic's aunt",
     "14:00–15:00 Borrowed some planks",
