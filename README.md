@@ -17,7 +17,7 @@ It's a web page of HTML and SVG, written in Stet. Stet's pages are experimental,
 - A flashback is offered only if it fits its place's opening hours and the flashbacks already fixed, with the walks between them. So must any favor that it incurs. Once it's fixed, it never moves, and there's no undo.
 - There are 14 coins and 9 crates. Everything was on the truck at dawn, so using a thing frees no room.
 - Nothing remembered may contradict a lack that the story has shown. Nor does the story show a lack of something that's packed.
-- Anything that the crew has with them gets past one later trouble for free.
+- Anything that the crew has with them can be used for free on one later trouble that it suits.
 - If nothing at hand helps, the crew can take the hard way, twice. That shows that they lack whatever would have helped and isn't packed. After that they can only find a flashback or give up.
 - Reaching the sea earns three stars, less one for each hard way.
 

@@ -56,6 +56,7 @@ pub fn cargo(day: Day) -> List<Thing> {
 
   var packed = List<Thing>()
   for done, memory in day.memories {
+    // The things listed so far fill just the crates that their flashbacks were charged for.
     invariant packed.sum(thing => thing.bulk) == day.memories[..done].sum(it => it.flashback.bulk())
     invariant every thing: Thing {
       packed.has(thing) == day.memories[..done].any(it => it.flashback.brings(thing))
