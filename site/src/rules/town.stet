@@ -22,11 +22,10 @@ pub table Place | label: Str    | column: Int | row: Int | opens: Int | closes: 
   aunts         | "Aunt Zuzu's" | 2           | 2        | at(11)     | at(15)
 }
 
-pub fn Place.hours(self) -> Text {
-  claim @opens % 60 == 0 and @closes % 60 == 0
+// Opening hours are shown without their minutes.
+claim every place: Place { place.opens % 60 == 0 and place.closes % 60 == 0 }
 
-  "{@opens / 60}–{@closes / 60}"
-}
+pub fn Place.hours(self) -> Text { "{@opens / 60}–{@closes / 60}" }
 
 // The minutes that it takes to walk between two places, along the streets.
 pub fn walk(from: Place, to: Place) -> Int {
