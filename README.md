@@ -14,6 +14,7 @@ It's a web page of HTML and SVG, written in Stet. Stet's pages are experimental,
 ## The rules
 
 - Yesterday runs from 8:00 to 20:00, and begins and ends at the truck yard. The crew stays together, and takes 15 minutes to walk a block.
+- Errands start on the quarter hour. A link with any other time is refused, and a save is cut short there.
 - A flashback is offered only if it fits its place's opening hours and the flashbacks already fixed, with the walks between them. So must any favor that it incurs. Once it's fixed, it never moves, and there's no undo.
 - There are 14 coins and 9 crates. Everything was on the truck at dawn, so using a thing frees no room.
 - Nothing remembered may contradict a lack that the story has shown. Nor does the story show a lack of something that's packed.

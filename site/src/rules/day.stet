@@ -1,19 +1,17 @@
 // Yesterday, as far as the story has fixed it. The game's rules are the claims on Day, so no code
 // can make a day that breaks them.
 import ./flashbacks { Flashback }
-import ./memory { Memory, Stop, Time }
+import ./memory { Memory, Stop, Time, time_step }
 import ./things { Thing }
 import ./town { day_end, day_start, walk }
 
 pub const budget = 14
 pub const capacity = 9
 
-// Errands start on the quarter hour.
-pub const time_step = 15
-
 pub type Day { pub readonly memories: List<Memory>, pub readonly lacks: List<Thing> }
   // Every stop is made while its place is open, and within a walk of the day's two ends.
   claim every memory in @memories { memory.is_plausible() }
+  claim every memory in @memories { memory.start % 15 == 0 }
   // Any two memories leave time to walk between their stops, and neither breaks the other's ban.
   claim every later in 0..@memories.size {
     every earlier in 0..later { agree(@memories[earlier], @memories[later]) }
@@ -92,10 +90,8 @@ pub fn Day.fits(self, memory: Memory) -> Bool {
 
 // Every time at which the flashback could have started, earliest first.
 pub fn Day.starts(self, flashback: Flashback) -> List<Time> {
-  claim every start in result { @fits(Memory { flashback, start }) }
-  claim every start: Time {
-    if start % time_step == 0 and @fits(Memory { flashback, start }) { result.has(start) }
-  }
+  // A save or a link can hold just the times that the player is offered.
+  claim every start: Time { result.has(start) == @fits(Memory { flashback, start }) }
 
   quarter_hours().filter(start => @fits(Memory { flashback, start }))
 }

@@ -14,3 +14,12 @@ test "a forged answer is dropped, with all that follows it" {
   forged = Logbook { answers: [:hard_way, :unpack(:rope), :hard_way] }.replay()
   expect forged.episodes.size == 1 and forged.phase == :facing(:engine)
 }
+
+test "a save is cut short at an errand that starts between quarter hours" {
+  answers: List<Answer> = [
+    :remember(Memory { flashback: :planks, start: 540 }),
+    :remember(Memory { flashback: :magnet, start: 601 }),
+  ]
+  forged = Logbook { answers }.replay()
+  expect forged.episodes.size == 1 and forged.phase == :facing(:engine)
+}

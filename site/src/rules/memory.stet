@@ -4,6 +4,10 @@ import ./town { Place, day_end, day_start, walk }
 
 pub type Time = Int where day_start <= it <= day_end
 
+// Errands start on the quarter hour. This isn't part of Time, so that a save with some other minute
+// in it is only cut short, like one that breaks any other rule.
+pub const time_step = 15
+
 pub data Memory { flashback: Flashback, start: Time }
 
 pub type Activity = errand(Flashback) | favor(Favor)
@@ -43,6 +47,7 @@ pub fn Stop.is_clear_of(self, other: Stop) -> Bool { @leads_to(other) or other.l
 
 // Whether it could have happened on an otherwise empty day.
 pub fn Memory.is_plausible(self) -> Bool {
+  if @start % time_step != 0 { return false }
   if @flashback.complication is :favor(favor) and not @errand().leads_to(appointment(favor)) {
     return false
   }

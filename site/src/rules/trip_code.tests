@@ -33,3 +33,11 @@ test "a code is refused if it's garbled, cut short, too long or against the rule
   )
   expect decode(code) is none
 }
+
+test "a code is refused if an errand starts between quarter hours" {
+  code =
+    "1-planks.540-magnet.600-goat-gossip.1050-rope.675-parasol.750-planks-gossip-magnet-parasol"
+  expect decode("{code}-camel_talk.825-grandpa") is not none
+  expect decode("{code}-camel_talk.826-grandpa") is none
+  expect decode("{code}-camel_talk.840-grandpa") is not none
+}

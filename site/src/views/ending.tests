@@ -65,3 +65,10 @@ test "a link, good or bad, leaves the reader's own trip alone" {
   tab.click(way_back)
   expect tab.is_visible("Trouble 2 of 12")
 }
+
+test "a link whose errands start a minute late never happened" {
+  tab = open_tab(
+    "/?comic=1-planks.541-magnet.601-goat-gossip.1050-rope.676-parasol.751-planks-gossip-magnet-parasol-camel_talk.826-grandpa"
+  )
+  expect tab.is_visible("That never happened.") and tab.count(css(".panel")) == 0
+}
