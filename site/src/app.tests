@@ -94,6 +94,16 @@ test "a save that can't be read starts a new game" {
   expect tab.is_visible("Trouble 1 of 12")
 }
 
+test "a save from the first release still opens where it left off" {
+  tab = open_tab("/")
+  answers = `[{"remember":{"flashback":"planks","start":540}},"hard_way",{"unpack":"goat"}]`
+  tab.store(:local, "logbook", `{"road":1,"answers":` + answers + `,"has_driven_on":true}`)
+  tab.reload()
+  expect tab.is_visible("Trouble 4 of 12")
+  expect tab.texts(css(".diary li")) == ["9:00–10:00 Borrowed some planks"]
+  expect tab.texts(css(".packed li")) == ["Planks", "Goat (used up)"]
+}
+
 test "the page survives being poked at random" {
   set_time_limit(120s)
   expect set_out().run_random_steps(150) succeeds

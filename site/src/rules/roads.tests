@@ -31,7 +31,3 @@ test "a road has twelve different troubles, and no pursuer that wasn't provoked"
 }
 
 test "the first road comes after the last" { expect next_road(1) == 2 and next_road(40) == 1 }
-
-test "the roads stay as they are, since saved trips and links depend on them" {
-  expect road(2)[..6] == [:sandstorm, :signpost, :dune, :boulder, :camel, :wedding]
-}

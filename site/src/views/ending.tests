@@ -1,5 +1,6 @@
 import test_tabs { css, open_tab }
 import ../playing { cross, get_stranded, remember, set_out }
+import ../rules/published { old_links }
 
 with test_tabs
 
@@ -71,4 +72,14 @@ test "a link whose errands start a minute late never happened" {
     "/?comic=1-planks.541-magnet.601-goat-gossip.1050-rope.676-parasol.751-planks-gossip-magnet-parasol-camel_talk.826-grandpa"
   )
   expect tab.is_visible("That never happened.") and tab.count(css(".panel")) == 0
+}
+
+// The other tests of these links run as native code, and the browser shuffles the roads for itself.
+test "an old link that crosses each road still shows its comics" {
+  link = each(old_links().filter(it => it.stars == 3))
+  tab = open_tab("/?comic={link.code}")
+  expect tab.attribute(css(".verdict .star-row"), "aria-label") == "3 of 3 stars"
+
+  // There's a panel for each answer, one for the departure and one for the end.
+  expect tab.count(css("#crossing .panel")) == link.code.bytes.count(byte => byte == '-') + 2
 }
