@@ -7,6 +7,14 @@ import ./town { Place, day_end, day_start, walk }
 
 pub fn stops(day: Day) -> List<Stop> {
   claim is_permutation(result, day.memories.flat_map(memory => memory.stops()))
+  claim every stop in result { stop.keeps_its_terms() }
+
+  // Every flashback is there, at the time that was fixed for it.
+  claim every memory in day.memories {
+    any stop in result {
+      stop.activity == :errand(memory.flashback) and stop.start == memory.start
+    }
+  }
 
   // The crew is never in two places at once, and never gets anywhere faster than they can walk.
   claim every i in 1..result.size {

@@ -1,6 +1,6 @@
 import ./flashbacks { Flashback }
 import ./helpers { day_with }
-import ./memory { Memory }
+import ./memory { Memory, Time }
 import ./town { at, clock }
 
 test "an empty day is all free" {
@@ -17,12 +17,33 @@ test "the day is told in the order that it happened, and not as it was remembere
   expect cargo(day) == [:engine_lore, :planks, :goat, :magnet]
 }
 
-// A plain model of the rules, which lives through the day in order and not by pairs of memories.
-fn can_be_lived(memories: [Memory]) -> Bool {
+// A plain model of the rules, which lives through the day in order and not by pairs of memories. It
+// reads the tables, but calls none of the code that it checks.
+fn plain_stops(memories: [Memory]) -> List<Stop> {
+  var all = List<Stop>()
+  for Memory { flashback, start } in memories {
+    end = start + flashback.minutes
+    all.push(Stop { activity: :errand(flashback), place: flashback.place, start, end })
+    if flashback.complication is :favor(favor) {
+      (from, to) = (favor.start, favor.start + favor.minutes)
+      all.push(Stop { activity: :favor(favor), place: favor.place, start: from, end: to })
+    }
+  }
+
+  all.sorted_by(stop => stop.start)
+}
+
+fn plain_walk(from: Place, to: Place) -> Int {
+  across = max(from.column, to.column) - min(from.column, to.column)
+  down = max(from.row, to.row) - min(from.row, to.row)
+  15 * across + 15 * down
+}
+
+fn can_be_lived(memories: [Memory], take missing: List<Thing>) -> Bool {
   var now = at(8), place = Place.yard, coins = 14, room = 9
-  var banned = List<Place>(), missing = List<Thing>(), packed = List<Thing>(), owed = List<Text>()
-  for stop in memories.flat_map(memory => memory.stops()).sorted_by(it => it.start) {
-    if now + walk(place, stop.place) > stop.start or banned.has(stop.place) { return false }
+  var banned = List<Place>(), packed = List<Thing>(), owed = List<Text>()
+  for stop in plain_stops(memories) {
+    if now + plain_walk(place, stop.place) > stop.start or banned.has(stop.place) { return false }
     if stop.start < stop.place.opens or stop.end > stop.place.closes { return false }
     now = stop.end
     place = stop.place
@@ -44,20 +65,47 @@ fn can_be_lived(memories: [Memory]) -> Bool {
   }
 
   room -= packed.sum(thing => thing.bulk)
-  is_home = now + walk(place, :yard) <= at(20)
+  is_home = now + plain_walk(place, :yard) <= at(20)
   is_home and coins >= 0 and room >= 0 and not packed.any(thing => missing.has(thing))
 }
 
-test "a time is offered just when the day could be lived with it" (picks: List<(Flashback, u8)>) {
-  var day = Day()
-  for (flashback, pick) in picks[..min(picks.size, 12)] {
-    offered = day.starts(flashback)
-    for start in at(8)..=at(20) by 15 {
-      expect offered.has(start) == can_be_lived(day.memories + [Memory { flashback, start }])
-    }
+type Step = remember(Flashback, u8) | show_lack(Thing)
 
-    if offered.is_empty() { continue }
-    day.remember(Memory { flashback, start: offered[Int(pick) % offered.size] })
-    expect minutes_free(day) >= 0
+test "a time is offered just when the day could be lived with it" (steps: List<Step>) {
+  var day = Day(), shown_missing = List<Thing>()
+  for step in steps[..min(steps.size, 24)] {
+    match step {
+      :show_lack(thing) => {
+        if not cargo(day).has(thing) { shown_missing.push(thing) }
+        day.show_lacks([thing])
+      }
+      :remember(flashback, pick) => {
+        expect_livable_starts(day, shown_missing, flashback)
+        offered = day.starts(flashback)
+        if offered.is_empty() { continue }
+        day.remember(Memory { flashback, start: offered[Int(pick) % offered.size] })
+        expect stops(day) == plain_stops(day.memories)
+        expect minutes_free(day) >= 0
+      }
+    }
   }
+}
+
+test "the model agrees about every pair of flashbacks, at every pair of times" {
+  first = each(Flashback.all)
+  expect_livable_starts(Day(), [], first)
+  for start in Day().starts(first) {
+    day = day_with([(first, start)])
+    for second in Flashback.all { expect_livable_starts(day, [], second) }
+  }
+}
+
+fn expect_livable_starts(day: Day, shown_missing: [Thing], flashback: Flashback) {
+  var livable = List<Time>()
+  for start in at(8)..=at(20) by 15 {
+    memories = day.memories + [Memory { flashback, start }]
+    if can_be_lived(memories, shown_missing) { livable.push(start) }
+  }
+
+  expect day.starts(flashback) == livable
 }

@@ -15,6 +15,15 @@ pub type Activity = errand(Flashback) | favor(Favor)
 // A stretch of the day that the crew spent in one place.
 pub data Stop { activity: Activity, place: Place, key start: Int, end: Int }
 
+// A stop is where its flashback or its favor says, and lasts just that long.
+pub spec fn Stop.keeps_its_terms(self) -> Bool {
+  match @activity {
+    :errand(flashback) => @place == flashback.place and @end - @start == flashback.minutes
+    :favor(favor) =>
+      @place == favor.place and @start == favor.start and @end - @start == favor.minutes
+  }
+}
+
 pub fn Memory.errand(self) -> Stop {
   end = @start + @flashback.minutes
   Stop { activity: :errand(@flashback), place: @flashback.place, start: @start, end }
@@ -27,6 +36,11 @@ pub fn appointment(favor: Favor) -> Stop {
 
 // The errand, and any favor that's owed for it.
 pub fn Memory.stops(self) -> List<Stop> {
+  claim result.size == if @flashback.complication is :favor(_) { 2 } else { 1 }
+  claim result[0].activity == :errand(@flashback) and result[0].start == @start
+  claim if @flashback.complication is :favor(favor) { result[1].activity == :favor(favor) }
+  claim every stop in result { stop.keeps_its_terms() }
+
   if @flashback.complication is :favor(favor) {
     [@errand(), appointment(favor)]
   } else {
