@@ -1,6 +1,7 @@
 // Yesterday as the crew lived it, from morning to evening. The page draws from these functions, and
 // their claims say what a reader of the comics must never be able to catch the story at.
 import ./day { Day, capacity }
+import ./flashbacks { Complication, Favor }
 import ./memory { Stop }
 import ./things { Thing }
 import ./town { Place, day_end, day_start, walk }
@@ -29,6 +30,51 @@ pub fn stops(day: Day) -> List<Stop> {
   }
 
   stops_as_remembered(day).sorted_by(stop => stop.start)
+}
+
+// Once the crew is banned from a place, they never go there again.
+pub proof fn bans_are_kept(day: Day, errand: Stop, visit: Stop) {
+  require stops(day).has(errand) and stops(day).has(visit)
+  require incurs(errand, :ban(visit.place))
+  claim visit.start <= errand.start
+
+  prove any memory in day.memories { memory.stops().has(errand) }
+  prove any memory in day.memories { memory.stops().has(visit) }
+
+  if day.memories.find_where(memory => memory.stops().has(errand)) is some(i)
+      and day.memories.find_where(memory => memory.stops().has(visit)) is some(j) {
+    prove i == j or not day.memories[i].bans(day.memories[j])
+  }
+}
+
+// Every favor that the crew incurs is returned, after its errand is over.
+pub proof fn favors_are_returned(day: Day, errand: Stop, favor: Favor) {
+  require stops(day).has(errand) and incurs(errand, :favor(favor))
+  claim any stop in stops(day) { stop.activity == :favor(favor) and errand.end <= stop.start }
+
+  prove any memory in day.memories { memory.stops().has(errand) }
+
+  if day.memories.first_where(memory => memory.stops().has(errand)) is some(owing) {
+    prove owing.stops().size == 2 and errand.end <= owing.stops()[1].start
+    prove stops(day).has(owing.stops()[1])
+  }
+}
+
+// They never return a favor that they don't owe yet.
+pub proof fn favors_are_owed(day: Day, stop: Stop, favor: Favor) {
+  require stops(day).has(stop) and stop.activity == :favor(favor)
+  claim any errand in stops(day) { incurs(errand, :favor(favor)) and errand.end <= stop.start }
+
+  prove any memory in day.memories { memory.stops().has(stop) }
+
+  if day.memories.first_where(memory => memory.stops().has(stop)) is some(owing) {
+    prove incurs(owing.stops()[0], :favor(favor)) and owing.stops()[0].end <= stop.start
+    prove stops(day).has(owing.stops()[0])
+  }
+}
+
+spec fn incurs(stop: Stop, complication: Complication) -> Bool {
+  stop.activity is :errand(flashback) and flashback.complication == complication
 }
 
 fn stops_as_remembered(day: Day) -> List<Stop> {

@@ -75,5 +75,14 @@ pub fn Memory.leaves_time_for(self, other: Memory) -> Bool {
 
 // Whether this got the crew banned from a place that `other` takes them to afterward.
 pub fn Memory.bans(self, other: Memory) -> Bool {
+  // A ban covers errands and favors alike, but only at its own place and only afterward.
+  claim result == match @flashback.complication {
+    :ban(place) => (other.flashback.place == place and other.start > @start)
+      or (other.flashback.complication is :favor(favor)
+        and favor.place == place
+        and favor.start > @start)
+    else => false
+  }
+
   other.stops().any(stop => @flashback.complication == :ban(stop.place) and stop.start > @start)
 }
