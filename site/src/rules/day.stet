@@ -124,6 +124,9 @@ fn Day.has_gap_for(self, flashback: Flashback) -> Bool {
 pub fn Day.remember(edit self, memory: Memory) {
   proved require @fits(memory)
   claim @memories == old @memories + [memory]
+  claim every thing: Thing {
+    @lacks.has(thing) == (old @lacks.has(thing) or memory.flashback.complication == :lack(thing))
+  }
 
   if memory.flashback.complication is :lack(thing) and not @lacks.has(thing) { @lacks.push(thing) }
   @memories.push(memory)

@@ -36,7 +36,14 @@ pub type Trip {
 }
   claim every episode in @episodes { bears_out(@day, @used_up, episode) }
   claim if @phase is :facing(trouble) { @ahead.first() == trouble and has_met(@day, trouble) }
+  claim if @phase is :past(episode) { @episodes.last() == episode }
+  // Yesterday holds just the flashbacks that the player chose, at the times that they chose.
+  claim @day.memories == @episodes.flat_map(episode => memories_in(episode.answer))
   claim every method { @day.builds_on(old @day) }
+
+spec fn memories_in(answer: Answer) -> [Memory] {
+  if answer is :remember(memory) { [memory] } else { [] }
+}
 
 spec fn has_met(day: Day, trouble: Trouble) -> Bool {
   if trouble.obvious is some(thing) { day.lacks.has(thing) != day.has_packed(thing) } else { true }
@@ -109,10 +116,30 @@ pub proof fn is_never_stuck(trip: Trip, trouble: Trouble) {
   }
 }
 
+// A flashback shows the lack that's its catch, and doing without shows what would have helped.
+spec fn shows_lack(trip: Trip, answer: Answer, thing: Thing) -> Bool {
+  match answer {
+    :remember(memory) => memory.flashback.complication == :lack(thing)
+    :unpack(_) => false
+    :hard_way | :give_up =>
+      trip.phase is :facing(trouble) and trouble.yields_to(thing) and not trip.day.has_packed(thing)
+  }
+}
+
 // Returns false if the answer isn't allowed.
 pub fn Trip.answer(edit self, answer: Answer) -> Bool {
   claim result == old @allows(answer)
   claim result or identical(self, old self)
+  claim if result and old @phase is :facing(trouble) {
+    @episodes == old @episodes + [Episode { trouble, answer }]
+  }
+
+  claim if result { @day.memories == old @day.memories + memories_in(answer) }
+  claim if result {
+    every thing: Thing {
+      @day.lacks.has(thing) == (old @day.lacks.has(thing) or shows_lack(old self, answer, thing))
+    }
+  }
 
   :facing(trouble) = @phase else return false
   if not @allows(answer) { return false }
