@@ -39,7 +39,20 @@ pub type Trip {
   claim if @phase is :past(episode) { @episodes.last() == episode }
   // Yesterday holds just the flashbacks that the player chose, at the times that they chose.
   claim @day.memories == @episodes.flat_map(episode => memories_in(episode.answer))
+  // No thing is unpacked twice, and only being unpacked uses it up.
+  claim every thing: Thing {
+    times_given(@episodes, :unpack(thing)) == if @used_up.has(thing) { 1 } else { 0 }
+  }
+  // The crew takes the hard way at most twice, and only gives up after the second time.
+  claim times_given(@episodes, :hard_way) <= 2
+  claim times_given(@episodes, :give_up) == if @phase == :stranded { 1 } else { 0 }
+  claim if @phase == :stranded { times_given(@episodes, :hard_way) == 2 }
+  claim if @phase == :arrived { @ahead.is_empty() }
   claim every method { @day.builds_on(old @day) }
+
+spec fn times_given(episodes: [Episode], answer: Answer) -> Int {
+  episodes.count(episode => episode.answer == answer)
+}
 
 spec fn memories_in(answer: Answer) -> [Memory] {
   if answer is :remember(memory) { [memory] } else { [] }
@@ -61,6 +74,8 @@ spec fn bears_out(day: Day, used_up: [Thing], episode: Episode) -> Bool {
 }
 
 pub fn Trip.new(take road: List<Trouble>) -> Trip {
+  claim result.ahead == road and result.episodes.is_empty()
+
   var day = Day()
   phase = meet(edit day, road.first())
   Trip { day, episodes: [], ahead: road, used_up: [], phase }
@@ -107,6 +122,35 @@ pub fn Trip.allows(self, answer: Answer) -> Bool {
   }
 }
 
+// Whether a flashback has brought the thing, and it hasn't had its free use.
+spec fn is_spare(trip: Trip, thing: Thing) -> Bool {
+  (any memory in trip.day.memories { memory.flashback.brings(thing) })
+    and times_given(trip.episodes, :unpack(thing)) == 0
+}
+
+// The free use and the hard way are never held back, and the crew never does without while they
+// have something that would help.
+pub proof fn allows_just_what_is_due(trip: Trip, trouble: Trouble) {
+  require trip.phase == :facing(trouble)
+
+  spec has_help = any thing: Thing { trouble.yields_to(thing) and is_spare(trip, thing) }
+  spec hard_ways = times_given(trip.episodes, :hard_way)
+  claim every thing: Thing {
+    trip.allows(:unpack(thing)) == (trouble.yields_to(thing) and is_spare(trip, thing))
+  }
+
+  claim trip.allows(:hard_way) == (not has_help and hard_ways < 2)
+  claim trip.allows(:give_up) == (not has_help and hard_ways == 2)
+}
+
+// A trip accepts just the flashbacks and the times that the player is offered.
+pub proof fn allows_just_what_is_offered(trip: Trip, trouble: Trouble, memory: Memory) {
+  require trip.phase == :facing(trouble)
+  claim trip.allows(:remember(memory))
+    == (trip.offers(trouble).has(memory.flashback)
+      and trip.day.starts(memory.flashback).has(memory.start))
+}
+
 // Whatever has happened so far, the player has something to press.
 pub proof fn is_never_stuck(trip: Trip, trouble: Trouble) {
   require trip.phase == :facing(trouble)
@@ -126,6 +170,14 @@ spec fn shows_lack(trip: Trip, answer: Answer, thing: Thing) -> Bool {
   }
 }
 
+// A pursuer catches up after two more troubles, or else at the end of the road.
+spec fn with_pursuer(road: [Trouble], answer: Answer) -> [Trouble] {
+  :remember(memory) = answer else return road
+  :pursuer(pursuer) = memory.flashback.complication else return road
+  lead = min(2, road.size)
+  road[..lead] + [troubles.caused_by(pursuer)] + road[lead..]
+}
+
 // Returns false if the answer isn't allowed.
 pub fn Trip.answer(edit self, answer: Answer) -> Bool {
   claim result == old @allows(answer)
@@ -140,6 +192,8 @@ pub fn Trip.answer(edit self, answer: Answer) -> Bool {
       @day.lacks.has(thing) == (old @day.lacks.has(thing) or shows_lack(old self, answer, thing))
     }
   }
+
+  claim if result { @ahead == with_pursuer(old @ahead[1..], answer) }
 
   :facing(trouble) = @phase else return false
   if not @allows(answer) { return false }
@@ -163,6 +217,13 @@ pub fn Trip.answer(edit self, answer: Answer) -> Bool {
 
 pub fn Trip.drive_on(edit self) {
   claim @phase is not :past(_)
+  claim old @phase is :past(_) or identical(self, old self)
+  claim @episodes == old @episodes and @ahead == old @ahead
+
+  // The only new lack is the next trouble's obvious thing.
+  claim every thing in @day.lacks {
+    old @day.lacks.has(thing) or (@phase is :facing(trouble) and trouble.obvious == thing)
+  }
 
   if @phase is :past(_) { @phase = meet(edit @day, @ahead.first()) }
 }
@@ -173,5 +234,7 @@ pub const most_stars: Int = patience + 1
 
 // Reaching the sea earns a star, and the crew keeps any stars of patience that they have left.
 pub fn Trip.stars(self) -> Int {
+  claim result == if @phase == :arrived { 3 - times_given(@episodes, :hard_way) } else { 0 }
+
   if @phase == :arrived { 1 + @patience_left() } else { 0 }
 }
