@@ -46,13 +46,11 @@ pub fn drop_draft() {
 }
 
 pub fn answer(choice: Answer) {
-  if not @current.allows(choice) { return }
-  answers = @current.episodes.map(episode => episode.answer) + [choice]
-  turn_page(Logbook { road: @log.road, answers, has_driven_on: false })
+  if @current.allows(choice) { turn_page(@log.after(:answer(choice))) }
 }
 
 pub fn drive_on() {
-  turn_page(Logbook { ..@log, has_driven_on: true })
+  turn_page(@log.after(:drive_on))
   (road, stars) = (@log.road, @current.stars())
   if stars > best_stars(road) { @records.change(it => it.stars[road] = stars) }
 }

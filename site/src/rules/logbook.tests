@@ -23,3 +23,10 @@ test "a save is cut short at an errand that starts between quarter hours" {
   forged = Logbook { answers }.replay()
   expect forged.episodes.size == 1 and forged.phase == :facing(:engine)
 }
+
+test "a move after a forged answer takes its place, and doesn't bring back what followed it" {
+  forged = Logbook { answers: [:hard_way, :unpack(:rope), :give_up] }
+  expect forged.after(:answer(:hard_way)) == Logbook { answers: [:hard_way, :hard_way] }
+  expect forged.after(:answer(:give_up)) == forged
+  expect forged.after(:drive_on).replay() == forged.replay()
+}
