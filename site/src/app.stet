@@ -9,6 +9,10 @@ import ./views/route { Route }
 import ./views/stage { Moving, Stopped }
 import ./views/yesterday { Yesterday }
 
+// A handler can only change the save by making a move, or by starting a road afresh.
+claim never uses game.turn_page except [game.make, game.start]
+claim never uses Storage.set except [game.turn_page, game.record_stars]
+
 view Page() {
   <div class="page light" on.keydown.escape={game.drop_draft()}>
     <Masthead/>

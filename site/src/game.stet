@@ -4,7 +4,7 @@ import router
 import storage
 import ./rules/day { Day }
 import ./rules/flashbacks { Flashback }
-import ./rules/logbook { Logbook }
+import ./rules/logbook { Logbook, Move }
 import ./rules/memory { Memory, Time }
 import ./rules/roads { RoadNumber }
 import ./rules/trip { Answer }
@@ -45,14 +45,18 @@ pub fn drop_draft() {
   if @draft.take() is not none { show_stage() }
 }
 
-pub fn answer(choice: Answer) {
-  if @current.allows(choice) { turn_page(@log.after(:answer(choice))) }
-}
+fn make(move: Move) { turn_page(@log.after(move)) }
+
+pub fn answer(choice: Answer) { make(:answer(choice)) }
 
 pub fn drive_on() {
-  turn_page(@log.after(:drive_on))
-  (road, stars) = (@log.road, @current.stars())
-  if stars > best_stars(road) { @records.change(it => it.stars[road] = stars) }
+  make(:drive_on)
+  record_stars(@log.road, @current.stars())
+}
+
+fn record_stars(road: RoadNumber, stars: Int) {
+  if stars <= best_stars(road) { return }
+  @records.change(it => it.stars[road] = max(stars, it.stars.get(road) else 0))
 }
 
 // Someone who has never set out sees the cover first, since it has the rules.
@@ -63,9 +67,11 @@ pub fn start(road: RoadNumber) {
 
 pub fn best_stars(road: RoadNumber) -> Int { @records.value.stars.get(road) else 0 }
 
+// A tab that was frozen may have missed another's moves. It then catches up, and drops its own.
 fn turn_page(next: Logbook) {
   @draft = none
-  @saved.set(next)
+  seen = @log
+  @saved.change(it => if it == seen { it = copy next })
   show_stage()
 }
 

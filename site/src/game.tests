@@ -1,0 +1,56 @@
+import test_tabs { BrowserTab, css, open_tab }
+import ./playing { cross, remember, set_out }
+import ./rules/published { old_links }
+import ./rules/trip_code
+
+with test_tabs
+
+// A tab that's frozen, or in the back/forward cache, doesn't hear of what another tab saves.
+fn overtake_unheard(tab: BrowserTab, other: BrowserTab) {
+  tab.store(:local, "logbook", other.stored(:local, "logbook"), is_heard: false)
+}
+
+fn set_out_elsewhere() -> BrowserTab {
+  other = open_tab("/", browser: "other")
+  other.click("Start the engine")
+  other
+}
+
+test "a tab that has fallen behind catches up, and doesn't undo or add to what it missed" {
+  tab = set_out()
+  steps: List<Text> = each(
+    ["Borrowed some planks", "That's how it was"],
+    ["Borrowed some planks", "That's how it was", "Drive on"],
+    ["Do it the hard way", "Roll up our sleeves"],
+  )
+  for step in steps[..steps.size - 1] { tab.click(step) }
+
+  other = set_out_elsewhere()
+  remember(other, "Bought last year's baguette", "9:00–9:45")
+  overtake_unheard(tab, other)
+  tab.click(steps[steps.size - 1])
+  expect tab.stored(:local, "logbook") == other.stored(:local, "logbook")
+  expect tab.texts(css("main")) == other.texts(css("main"))
+}
+
+test "a tab that has fallen behind doesn't lower a road's best result" {
+  link = old_links().first_where(it => it.stars == 1) else panic("some old trip has one star")
+  whole = trip_code.decode(link.code) else panic("an old link can be read")
+  tab = open_tab("/")
+  tab.store(:local, "logbook", json.encode(Logbook { ..whole, has_driven_on: false }))
+  var better = Records {}
+  better.stars[whole.road] = 3
+  tab.store(:local, "records", json.encode(better), is_heard: false)
+  tab.click("Drive on")
+  expect tab.is_visible("Delivered, on blisters alone.")
+  tab.reload()
+  tab.click("Road {whole.road} of 40")
+  expect tab.is_visible("Road {whole.road}, best 3 stars")
+}
+
+test "a trip can be played to its end when nothing can be saved" {
+  tab = set_out()
+  tab.set_storage_full(true)
+  cross(tab)
+  expect tab.is_visible("We thought of everything!")
+}
