@@ -110,6 +110,16 @@ fn quarter_hours() -> List<Time> {
 pub fn Day.objection(self, flashback: Flashback) -> Objection? {
   claim (result is none) == not @starts(flashback).is_empty()
 
+  // The player is shown this reason, so it must be true, and above all not invent a lack.
+  claim match result {
+    some(:already_packed) => @has_packed(flashback.thing)
+    some(:shown_missing(thing)) => flashback.brings(thing) and @lacks.has(thing)
+    some(:shown_packed(thing)) => flashback.complication == :lack(thing) and @has_packed(thing)
+    some(:too_costly) => flashback.cost > @coins_left()
+    some(:too_bulky) => flashback.bulk() > @room_left()
+    some(:no_time | :banned) | none => true
+  }
+
   if not @starts(flashback).is_empty() { return none }
   @standing_objection(flashback) else if @has_gap_for(flashback) { :banned } else { :no_time }
 }

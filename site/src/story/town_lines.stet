@@ -81,9 +81,10 @@ pub table remark(activity: Activity) -> Literal {
   :favor(:play)         => "Rustle! RUSTLE!"
 }
 
+// A twist tells of a lack with "no" and the thing's name, which is what continuity.tests reads.
 pub table twist(activity: Activity) -> Literal {
   :errand(:planks)      => "A goat was standing on them. She still is."
-  :errand(:magnet)      => "It ruined every compass in town, so we left without one."
+  :errand(:magnet)      => "It bent every needle in town, so we left with no compass."
   :errand(:shovel)      => "The mayor went to look for his bicycle."
   :errand(:rope)        => "It had been holding up the market. We were asked not to come back."
   :errand(:melons)      => "In return, we had to serenade the librarian for him."
@@ -95,7 +96,7 @@ pub table twist(activity: Activity) -> Literal {
   :errand(:engine_lore) => "With our mouths full, we agreed to come to her recital."
   :errand(:parasol)     => "Her grandpa was asleep in the deck chair. Nobody liked to wake him."
   :errand(:camel_talk)  => "The verbs are mostly spitting. The library threw us out."
-  :errand(:atlas)       => "Propping up the ceiling took every plank in town, which left none for us."
+  :errand(:atlas)       => "Propping up the ceiling took all the timber in town, which left no planks for us."
   :errand(:costumes)    => "The deposit was an appearance in that night's play."
   :errand(:tuba)        => "The library next door sent over a lifetime ban."
   :errand(:gossip)      => "The best part was about Aunt Zuzu, who heard. Her door is closed to us."
