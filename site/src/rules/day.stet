@@ -45,12 +45,14 @@ pub fn Day.new() -> Day { Day { memories: [], lacks: [] } }
 
 pub fn Day.coins_left(self) -> Int {
   claim 0 <= result <= budget
+  claim result + @memories.sum(memory => memory.flashback.cost) == 14
 
   budget - @memories.sum(cost)
 }
 
 pub fn Day.room_left(self) -> Int {
   claim 0 <= result <= capacity
+  claim result + @memories.sum(memory => memory.flashback.bulk()) == 9
 
   capacity - @memories.sum(bulk)
 }

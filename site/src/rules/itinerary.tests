@@ -86,6 +86,7 @@ test "a time is offered just when the day could be lived with it" (steps: List<S
         day.remember(Memory { flashback, start: offered[Int(pick) % offered.size] })
         expect stops(day) == plain_stops(day.memories)
         expect minutes_free(day) >= 0
+        expect_minutes_to_add_up(day)
       }
     }
   }
@@ -108,4 +109,17 @@ fn expect_livable_starts(day: Day, shown_missing: [Thing], flashback: Flashback)
   }
 
   expect day.starts(flashback) == livable
+}
+
+fn expect_minutes_to_add_up(day: Day) {
+  var place = Place.yard, walking = 0, busy = 0
+  for stop in plain_stops(day.memories) {
+    walking += plain_walk(place, stop.place)
+    busy += stop.end - stop.start
+    place = stop.place
+    expect walks(day).all(leg => leg.end <= stop.start or stop.end <= leg.start)
+  }
+
+  walking += plain_walk(place, :yard)
+  expect minutes_walked(day) == walking and minutes_free(day) == 12 * 60 - walking - busy
 }
