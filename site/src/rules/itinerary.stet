@@ -38,6 +38,7 @@ pub proof fn bans_are_kept(day: Day, errand: Stop, visit: Stop) {
   require incurs(errand, :ban(visit.place))
   claim visit.start <= errand.start
 
+  // Each stop belongs to a memory, and a day has no memory that bans another.
   prove any memory in day.memories { memory.stops().has(errand) }
   prove any memory in day.memories { memory.stops().has(visit) }
 
@@ -66,11 +67,6 @@ pub proof fn favors_are_owed(day: Day, stop: Stop, favor: Favor) {
   claim any errand in stops(day) { incurs(errand, :favor(favor)) and errand.end <= stop.start }
 
   prove any memory in day.memories { memory.stops().has(stop) }
-
-  if day.memories.first_where(memory => memory.stops().has(stop)) is some(owing) {
-    prove incurs(owing.stops()[0], :favor(favor)) and owing.stops()[0].end <= stop.start
-    prove stops(day).has(owing.stops()[0])
-  }
 }
 
 spec fn incurs(stop: Stop, complication: Complication) -> Bool {

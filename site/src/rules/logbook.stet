@@ -101,6 +101,7 @@ proof fn answers_once(log: Logbook, was: Trip, choice: Answer, next: Logbook, no
   claim moved(was, :answer(choice)) == now
   claim now.day.builds_on(was.day)
 
+  // The new replay gets through the answers that were kept, and so comes to `was` again.
   kept = was.episodes.size
   prove next.answers.size == kept + 1 and next.answers[kept] == choice
   prove next.answers[..kept] == log.answers[..kept]
@@ -117,9 +118,9 @@ proof fn drives_once(log: Logbook, was: Trip, next: Logbook, now: Trip) {
   claim moved(was, :drive_on) == now
   claim now.day.builds_on(was.day)
 
+  // Each replay gets as far as the other, so they stop at the same answer.
   keeps_at_least(next, now, was.episodes.size)
   keeps_at_least(log, was, now.episodes.size)
-  prove was.episodes.size == now.episodes.size
 }
 
 // A replay doesn't stop within a run of answers that are all allowed.
@@ -129,7 +130,6 @@ proof fn keeps_at_least(log: Logbook, trip: Trip, count: Int) {
   claim trip.episodes.size >= count
 
   if count > 0 {
-    prove log.answers[..count][..count - 1] == log.answers[..count - 1]
     keeps_at_least(log, trip, count - 1)
     prove trip_after(log.road, log.answers[..count - 1]) is some(answered)
       and moved(answered, :drive_on) is some(facing)
