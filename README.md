@@ -17,30 +17,61 @@ It's a web page of HTML and SVG, written in Stet. Stet's pages are experimental,
 - Errands start on the quarter hour. A link with any other time is refused, and a save is cut short there.
 - A flashback is offered only if it fits its place's opening hours and the flashbacks already fixed, with the walks between them. So must any favor that it incurs. Once it's fixed, it never moves, and there's no undo.
 - There are 14 coins and 9 crates. Everything was on the truck at dawn, so using a thing frees no room.
-- Nothing remembered may contradict a lack that the story has shown. Nor does the story show a lack of something that's packed.
+- Nothing remembered may contradict a lack that the story has shown. Nor does the story show a lack of something that's packed. A flashback isn't part of the story until its time is fixed.
 - Anything that the crew has with them can be used for free on one later trouble that it suits.
 - If nothing at hand helps, the crew can take the hard way, twice. That shows that they lack whatever would have helped and isn't packed. After that they can only find a flashback or give up.
+- A pursuer catches up after two more troubles, or else at the end of the road.
 - Reaching the sea earns three stars, less one for each hard way.
+- Tabs share one trip. If a tab has missed another's moves, its next move or change of road only brings it up to date.
 
 ## What's proved
 
-These hold for every trip, including one that's read from a save or a link. They're claims in site/src/rules, mostly on the types `Day` and `Trip`.
+These hold for every trip, including one that's read from a save or a link. They're claims in site/src/rules, in the files named.
 
+**Yesterday** (memory, day, itinerary)
+
+- Each flashback is a stop at its own place, for its own length, starting at the quarter hour that was chosen. Any favor that it incurs is a stop too, at the favor's place and time, after the errand is over. No other favor is done.
 - The crew is never in two places at once, is only at a stop while its place is open, and has time for every walk, including the first and the last.
-- The coins spent and the crates filled are whole numbers within their limits.
-- Nothing that's recorded as a lack is ever packed. No move changes a fixed flashback or forgets a lack.
-- Every flashback that's offered has a time, and each time that's offered keeps all of the above.
+- The crew never stops at a place after being banned from it. A ban covers no other place, and no earlier visit.
+- The coins spent and the crates filled are whole numbers, and at most 14 and 9.
+- Nothing that's recorded as a lack is ever packed.
+- If a flashback is ruled out for a lack, for something that's packed, or for coins or crates, that reason is true.
+
+**The crossing** (trip)
+
+- Every flashback that's offered has a time, and the trip accepts just the flashbacks and times that are offered.
+- An accepted answer becomes the next episode. Yesterday holds just the flashbacks that the episodes chose, at the times that they chose. A refused answer changes nothing.
+- An answer records just the lacks that it shows: a flashback's catch, or whatever would have helped a crew that did without and isn't packed. Driving on can only add the next trouble's obvious thing.
 - Whatever got the truck past a trouble was packed. If the crew did without, everything that would have helped is a lack or is used up.
-- Every trouble has some answer that the rules allow, even if that's giving up.
+- A packed thing can always have its free use on a trouble that it suits, and never gets a second.
+- The hard way is allowed just when nothing at hand helps and it has been taken less than twice. After the second time, giving up takes its place. So every trouble has some answer.
+- A pursuer catches up as the rules say. The truck only reaches the sea once every trouble is answered, and then earns three stars, less one for each hard way.
+
+**Moves and saves** (logbook)
+
+- A logbook is played up to its first answer that breaks a rule, and no further.
+- Playing the logbook that a move writes gives the old trip with just that move made. So no move changes a fixed flashback or forgets a lack.
+
+The compiler also checks, by the claims in app.stet, that only game.stet's `make` and `start` write the logbook, and that nothing else but `record_stars` writes to storage.
+
+### Where the proofs stop
+
+- They take the tables of places, things, flashbacks, troubles and roads as given, and so too the lengths of the walks.
+- They're about recorded lacks, and say nothing of words or pictures.
+- They end at the logbook that's to be saved. They don't cover the bodies of game.stet's functions, which button makes which move, or the text of a save or a link.
+- They're about calls that return, and don't rule out a panic. Two lines of the story check at run time that an episode's thing was packed and suits its trouble, though the claims on `Trip` already say so.
 
 ## What's only tested
 
-- That no time which could be lived is held back, that a ban covers just the rest of the day, and that a favor comes after its errand. These are compared with a plain model on generated days.
-- That every road can be crossed with three stars, by a search of all 40.
-- The one free use, the limit on hard ways, pursuers, stars, and the totals of free and walking time.
-- What the page shows, including the gauges, the diary, the map, the day bar and the comics, and its saving, links and use from two tabs.
+- That no time which could be lived is held back, and the totals of free and walking time. These are compared with a plain model that shares only the tables, on generated days. The times are also compared for every pair of flashbacks.
+- Whether a flashback is ruled out for a ban or for want of time.
+- That every road can be crossed with three stars, by a search of all 40, and that random trips come to an end.
+- That the words tell of just the lacks that are recorded, panel by panel on 80 trips and on the page for one. No line of a flashback or a trouble names a thing that might or might not be packed. These tests, in story/continuity.tests, know things by their names, and a lack only in the form "no rope".
+- That all 40 roads and every term are as they were published, that 80 old links read back with the same stars, and that an old save opens.
+- What the page shows, including the gauges, the diary, the map, the day bar and the comics.
+- Saving and links, play with the storage full, and play from two tabs, even if one has missed the other's moves.
 
-The drawings and the prose were checked by eye. That includes whether a line's words match the lack that's recorded for it. The layout for printing hasn't been checked.
+The drawings were checked by eye, and so was whether a line hints at a lack in other words. The layout for printing hasn't been checked. Browsers have no lock on their storage, so if two tabs move within a few milliseconds, one move can still be lost.
 
 ## The code
 
@@ -52,6 +83,6 @@ The drawings and the prose were checked by eye. That includes whether a line's w
 | views/ | The screens, whose styles are in site/styles |
 | game.stet | The trip being played, and its saving |
 
-A save or a link holds only a road's number and the player's choices, and is played again to be read. So a change to the roads or to a flashback's terms can cut an old save short, or make an old link unreadable.
+A save or a link holds only a road's number and the player's choices, and is played again to be read. So a change to the roads or to a flashback's terms can cut an old save short, or make an old link unreadable. rules/published/ records the roads, the terms and some links, so that such a change fails a test.
 
 The page uses Stet's look, dialogs, toasts and icons. It leaves three parts that might have fitted. The diary is a short numbered list with nothing to sort, so it isn't an extra/data_table. A flashback is dragged to a time and not into an order, so extra/sortable doesn't suit. The comics aren't in widgets/tabs, since they're read and printed together.
