@@ -52,7 +52,7 @@ These hold for every trip, including one that's read from a save or a link. They
 - A logbook is played up to its first answer that breaks a rule, and no further.
 - Playing the logbook that a move writes gives the old trip with just that move made. So no move changes a fixed flashback or forgets a lack.
 
-The compiler also checks, by the claims in app.stet, that only game.stet's `make` and `start` write the logbook, and that nothing else but `record_stars` writes to storage.
+The compiler also checks, by the claims in app.stet, that no handler saves anything except through game.stet's `make`, `start` and `record_stars`.
 
 ### Where the proofs stop
 
