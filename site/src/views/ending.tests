@@ -67,6 +67,14 @@ test "a link, good or bad, leaves the reader's own trip alone" {
   expect tab.is_visible("Trouble 2 of 12")
 }
 
+test "a friend's link leads back to the reader's own finished comics" {
+  tab = set_out()
+  cross(tab)
+  tab.visit(stranded_link)
+  tab.click("Back to my own trip")
+  expect tab.is_visible("We thought of everything!")
+}
+
 test "a link whose errands start a minute late never happened" {
   tab = open_tab(
     "/?comic=1-planks.541-magnet.601-goat-gossip.1050-rope.676-parasol.751-planks-gossip-magnet-parasol-camel_talk.826-grandpa"
