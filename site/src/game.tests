@@ -1,5 +1,5 @@
 import test_tabs { BrowserTab, css, open_tab }
-import ./playing { cross, remember, set_out }
+import ./playing { cross, remember, resume, saved_in, set_out }
 import ./rules/published { old_links }
 import ./rules/trip_code
 
@@ -53,4 +53,33 @@ test "a trip can be played to its end when nothing can be saved" {
   tab.set_storage_full(true)
   cross(tab)
   expect tab.is_visible("We thought of everything!")
+}
+
+// Presses each control that's in `area`, starting from the same save every time. Two of the
+// roads stand for all 40.
+fn expect_warnings(save: Logbook, address: Str, area: Str, warning: Str) {
+  controls = "{area} :is(a, button):not(.roads > :nth-child(n + 3))"
+  for index in 0..Int.max_value() {
+    tab = resume(save, address: address)
+    if area == "dialog" { tab.click("Road {save.road} of 40") }
+    label = tab.texts(css(controls)).get(index) else return
+    was_warned = tab.has_text(css(area), warning)
+    tab.click(css(controls, text: label))
+    kept = saved_in(tab).answers
+    expect was_warned or kept[..min(kept.size, save.answers.size)] == save.answers
+    tab.close()
+  }
+}
+
+test "no control erases a trip or its comics without a warning beside it" {
+  set_time_limit(120s)
+  arrived = trip_code.decode(old_links()[0].code) else panic("an old link can be read")
+  (save, warning) = each(
+    (Logbook { answers: [:hard_way], has_driven_on: true }, "ends the trip that you're on"),
+    (Logbook { ..arrived, has_driven_on: false }, "ends the trip that you're on"),
+    (Logbook { answers: [:hard_way, :hard_way, :give_up] }, "erases your comics"),
+    (arrived, "erases your comics"),
+  )
+  address = each("/", "/?comic=1-hard_way-hard_way-give_up", "/?comic=garbled")
+  expect_warnings(save, address, each("main", "dialog"), warning)
 }

@@ -1,5 +1,19 @@
 // Steps that the page tests share.
-import test_tabs { BrowserTab, open_tab }
+import json
+import test_tabs { BrowserTab, open_blank_tab, open_tab }
+import ./rules/logbook { Logbook }
+
+pub fn resume(log: Logbook, address: Str = "/") -> BrowserTab {
+  tab = open_blank_tab()
+  tab.store(:local, "logbook", json.encode(log))
+  tab.visit(address)
+  tab
+}
+
+pub fn saved_in(tab: BrowserTab) -> Logbook {
+  text = tab.stored(:local, "logbook") else panic("nothing is saved")
+  json.try_decode<Logbook>(text) else panic("the save can't be read")
+}
 
 pub fn set_out() -> BrowserTab {
   tab = open_tab("/")
