@@ -24,6 +24,9 @@ view Ending(trip: Trip, children: view()) {
         " that explains it."
       </p>
       <div class="next-steps">children()</div>
+      if game.current.is_over() {
+        <small>"Starting a road erases your comics, so print them or copy their link first."</small>
+      }
     </header>
     <CrossingComic trip={trip}/>
     <YesterdayComic trip={trip}/>
@@ -62,6 +65,7 @@ pub view SharedEnding(code: Str) {
         <button class="primary" on.click={game.start(log.road)}>
           "Try road {log.road} myself"
         </button>
+        if game.current.is_over() { <a class="button" href="/">"Back to my own trip"</a> }
       }
     </Ending>
   } else {

@@ -10,6 +10,7 @@ pub view RoadPicker(on.close) {
     <p>
       "Each has its own troubles, and every one can be crossed with three stars."
       if game.is_under_way { <b>" Choosing one ends the trip that you're on."</b> }
+      if game.current.is_over() { <b>" Choosing one erases your comics."</b> }
     </p>
     <div class="roads">
       for number in 1..=road_count {
