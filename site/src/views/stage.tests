@@ -32,3 +32,11 @@ test "the page tells of each lack just when it lists it, and the comics tell of 
     :penguin,
   ]
 }
+
+test "a flashback that can still be dropped hasn't shown its lack" {
+  tab = set_out()
+  tab.click("Bought last year's baguette")
+  expect tab.texts(css(".yesterday section", showing: "The story has shown"))
+    == ["The story has shown No shovel"]
+  expect tab.count(css(".forbidden")) == 0
+}
