@@ -1,14 +1,23 @@
 import test_tabs { BrowserTab, css }
-import ../playing { set_out }
-import ../story/continuity { lacks_told }
+import ../playing { resume, saved_in, set_out }
+import ../rules/flashbacks { Flashback }
+import ../rules/logbook { Logbook }
+import ../rules/published { old_links }
+import ../rules/things { Thing }
+import ../rules/trip_code
+import ../story/continuity { lacks_told, recorded_lacks }
 
 with test_tabs
 
 fn words_in(tab: BrowserTab, selector: Str) -> Text { tab.texts(css(selector)).join(". ") }
 
+fn lacks_listed(tab: BrowserTab) -> List<Thing> {
+  lacks_told(tab.texts(css(".yesterday section", showing: "The story has shown")).join(". "))
+}
+
 test "the page tells of each lack just when it lists it, and the comics tell of the same ones" {
   tab = set_out()
-  var story = ""
+  var story = words_in(tab, ".today .panel")
   for step in [
     "Bought last year's baguette", "No, wait", "Borrowed some planks", "That's how it was",
     "Drive on",
@@ -19,10 +28,7 @@ test "the page tells of each lack just when it lists it, and the comics tell of 
   ] {
     tab.click(step)
     story.add(" {words_in(tab, ".today .panel, .aftermath p")}")
-
-    // While there's a draft, the list has what it would rule out too.
-    if tab.is_visible("When was that?") { continue }
-    expect lacks_told(story) == lacks_told(words_in(tab, ".lacks li"))
+    expect lacks_told(story) == lacks_listed(tab)
   }
 
   tab.click("Give up")
@@ -39,4 +45,45 @@ test "a flashback that can still be dropped hasn't shown its lack" {
   expect tab.texts(css(".yesterday section", showing: "The story has shown"))
     == ["The story has shown No shovel"]
   expect tab.count(css(".forbidden")) == 0
+}
+
+fn lacks_drawn(tab: BrowserTab) -> List<Thing> {
+  if tab.count(css(".forbidden")) == 0 { return [] }
+  Thing.all.filter(thing => tab.count(css("[data-thing={thing.name}] + .forbidden")) > 0)
+}
+
+fn expect_only_binding_lacks(tab: BrowserTab) {
+  binding = recorded_lacks(saved_in(tab).replay().day)
+  expect lacks_listed(tab) == binding
+  for thing in lacks_drawn(tab) + lacks_told(words_in(tab, ".today .panel, .aftermath p")) {
+    expect binding.has(thing)
+  }
+}
+
+fn save_that_offers(flashback: Flashback) -> Logbook {
+  for link in old_links() {
+    whole = trip_code.decode(link.code) else panic("an old link can be read")
+    for count in 0..whole.answers.size {
+      save = Logbook { ..whole, answers: whole.answers[..count] }
+      played = save.replay()
+      if played.offers(played.ahead[0]).has(flashback) { return save }
+    }
+  }
+
+  panic("every flashback is offered on some old trip")
+}
+
+test "any lack that the page shows is binding, whether a flashback is dropped or fixed" {
+  flashback = each(Flashback.all)
+  title: Str = town_lines.title(:errand(flashback))
+  tab = resume(save_that_offers(flashback))
+  for step in [title, "No, wait", title, "That's how it was"] {
+    tab.click(step)
+    expect_only_binding_lacks(tab)
+  }
+}
+
+test "the comic crosses out what a fixed flashback left us without" {
+  tab = test_tabs.open_tab("/?comic={old_links()[0].code}")
+  expect lacks_drawn(tab) == [:compass]
 }
