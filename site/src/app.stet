@@ -44,6 +44,6 @@ view Crossing() {
         <Stopped key={game.log} trip={game.current} trouble={trouble}/>
       }
     </section>
-    <Yesterday day={game.shown_day} used_up={game.current.used_up} draft={game.draft}/>
+    <Yesterday trip={game.current} day={game.shown_day} draft={game.draft}/>
   </div>
 }

@@ -78,7 +78,8 @@ view StreetClock(time: Int) {
   </g>
 }
 
-pub view StopScene(stop: Stop) {
+// A draft can still be dropped, so it mustn't show a lack.
+pub view StopScene(stop: Stop, is_draft: Bool) {
   live moods = moods_at(stop.activity)
 
   <Street place={stop.place} time={stop.start}>
@@ -89,7 +90,7 @@ pub view StopScene(stop: Stop) {
         <Burst thing={flashback.thing} x={280} y={92}/>
         match flashback.complication {
           :tagalong(thing) => <g transform="translate(330 286) scale(1.8)"><Prop thing={thing}/></g>
-          :lack(thing) => <g transform="translate(320 296) scale(1.4)">
+          :lack(thing) if not is_draft => <g transform="translate(320 296) scale(1.4)">
             <Prop thing={thing}/><Forbidden/>
           </g>
           :pursuer(:bees) => <g transform="translate(400 340) scale(.7)"><Swarm/></g>

@@ -85,7 +85,7 @@ pub view YesterdayComic(trip: Trip) {
           ending={town_lines.twist(stop.activity)}
           footnote={comic_lines.payoff(stop, trip)}
         >
-          <StopScene stop={stop}/>
+          <StopScene stop={stop} is_draft={false}/>
         </Panel>
       }
       <Panel

@@ -17,7 +17,7 @@ pub view Planner(draft: Memory) {
     caption="Yesterday… {town_lines.narration(@errand.activity)}"
     stranger={town_lines.remark(@errand.activity)}
   >
-    <StopScene stop={@errand}/>
+    <StopScene stop={@errand} is_draft={true}/>
   </Panel>
   <div class="planner">
     <header>

@@ -6,10 +6,12 @@ import ../rules/itinerary
 import ../rules/memory { Memory }
 import ../rules/things { Thing }
 import ../rules/town { clock, day_end, day_start, span }
+import ../rules/trip { Trip }
 import ../story/road_lines { noun }
 import ../story/town_lines
 
-pub view Yesterday(day: Day, used_up: List<Thing>, draft: Memory?) {
+// `day` is the trip's day as it would be with the draft.
+pub view Yesterday(trip: Trip, day: Day, draft: Memory?) {
   <aside class="yesterday" aria-label="Yesterday">
     <h2>
       if draft is none { "Yesterday, so far" } else { "Yesterday, if that's how it was" }
@@ -20,7 +22,9 @@ pub view Yesterday(day: Day, used_up: List<Thing>, draft: Memory?) {
       <small>"Each block is a 15-minute walk."</small>
     </div>
     <Diary day={day} draft={draft}/>
-    <Inventory day={day} used_up={used_up}/>
+    <Inventory day={day} used_up={trip.used_up}/>
+    <Lacks heading="The story has shown" things={trip.day.lacks}/>
+    <Lacks heading="This would show" things={day.lacks.filter(it => not trip.day.lacks.has(it))}/>
   </aside>
 }
 
@@ -87,11 +91,14 @@ view Inventory(day: Day, used_up: List<Thing>) {
       </ul>
     </section>
   }
-  if not day.lacks.is_empty() {
+}
+
+view Lacks(heading: Str, things: List<Thing>) {
+  if not things.is_empty() {
     <section>
-      <h3>"The story has shown"</h3>
+      <h3>{heading}</h3>
       <ul class="tags lacks">
-        for thing in day.lacks { <li>"No {noun(thing)}"</li> }
+        for thing in things { <li>"No {noun(thing)}"</li> }
       </ul>
     </section>
   }
