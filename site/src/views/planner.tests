@@ -44,6 +44,18 @@ test "dragging keeps to the times that fit, and stops when the pointer lifts" {
   expect tab.value("Time") == "15:00"
 }
 
+test "scrolling a phone from the bar leaves the chosen time alone" {
+  tab = set_out()
+  tab.resize(360, 700)
+  tab.click("Borrowed some planks")
+  tab.type("Time", "10:00–11:00")
+  bar = css(".planner .day-bar")
+  tab.finger_down(bar, 200.0, 20.0)
+  tab.finger_move(bar, 200.0, -150.0)
+  tab.finger_up()
+  expect tab.value("Time") == "10:00"
+}
+
 test "a flashback that's abandoned leaves no trace" {
   tab = set_out()
   before = tab.screen()
