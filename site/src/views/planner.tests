@@ -56,6 +56,39 @@ test "scrolling a phone from the bar leaves the chosen time alone" {
   expect tab.value("Time") == "10:00"
 }
 
+type Gesture = tap | slide | scroll | interrupted_slide | interrupted_pinch
+
+test "a touch sets the time just when it's carried through, whatever came before it" {
+  set_time_limit(120s)
+  tab = set_out()
+  tab.resize(360, 700)
+  tab.click("Borrowed some planks")
+  var chosen = 9, hour = 9
+  for first in Gesture.all {
+    for gesture in Gesture.all.flat_map(second => [first, second]) {
+      hour = if hour == 15 { 9 } else { hour + 1 }
+      touch(tab, gesture, hour)
+      if gesture is :tap | :slide { chosen = hour }
+      expect tab.value("Time") == "{chosen}:00"
+    }
+  }
+}
+
+// Aims at the middle of the hour.
+fn touch(tab: test_tabs.BrowserTab, gesture: Gesture, hour: Int) {
+  bar = css(".planner .day-bar")
+  x = tab.bounding_box(bar).width * (F64(hour - 8) + 0.5) / 12.0
+  tab.finger_down(bar, if gesture is :tap | :scroll { x } else { x + 80.0 }, 20.0)
+  match gesture {
+    :tap => {}
+    :slide | :interrupted_slide => tab.finger_move(bar, x, 20.0)
+    :scroll => tab.finger_move(bar, x, -30.0)
+    :interrupted_pinch => tab.finger_down(bar, x, 20.0, finger: 2)
+  }
+
+  if gesture is :tap | :slide | :scroll { tab.finger_up() } else { tab.cancel_touch() }
+}
+
 test "a flashback that's abandoned leaves no trace" {
   tab = set_out()
   before = tab.screen()
