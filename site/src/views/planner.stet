@@ -62,7 +62,7 @@ view TimeStepper(draft: Memory, starts: List<Time>) {
 }
 
 view DraggableDay(draft: Memory, starts: List<Time>) {
-  var is_dragging = false
+  var dragged_from: Time? = none
 
   fn center_on(fraction: F64) {
     wanted = time_along(fraction) - draft.flashback.minutes / 2
@@ -73,12 +73,14 @@ view DraggableDay(draft: Memory, starts: List<Time>) {
     day={game.shown_day}
     draft={draft}
     on.pointerdown={
-      @is_dragging = event.button == 0
-      if @is_dragging { center_on(event.x / event.width) }
+      if event.button != 0 or @dragged_from is not none { return }
+      @dragged_from = draft.start
+      center_on(event.x / event.width)
     }
-    on.pointermove={if @is_dragging { center_on(event.x / event.width) }}
-    on.pointerup={@is_dragging = false}
-    on.pointercancel={@is_dragging = false}
+    on.pointermove={if @dragged_from is not none { center_on(event.x / event.width) }}
+    on.pointerup={@dragged_from = none}
+    // The browser cancels a touch that turns out to be a scroll.
+    on.pointercancel={game.move_draft(@dragged_from.take())}
   >
     for start in starts {
       <Stretch class="gap" start={start} end={start + draft.flashback.minutes}/>
