@@ -1,5 +1,5 @@
 import test_tabs { css, open_tab }
-import ../playing { cross, get_stranded, remember, set_out }
+import ../playing { cross, get_stranded, remember, resume, set_out }
 import ../rules/published { old_links }
 
 with test_tabs
@@ -55,6 +55,12 @@ test "a copied link shows a friend the same comics, and lets them try the road" 
   expect friend.texts(css(".panel")) == tab.texts(css(".panel"))
   friend.click("Try road 1 myself")
   expect friend.address() == "/" and friend.is_visible("Start the engine")
+}
+
+test "a link leaves out whatever its save was cut short of" {
+  tab = resume(Logbook { answers: [:hard_way, :hard_way, :give_up, :hard_way] })
+  tab.click("Copy a link")
+  expect tab.copied() is some(link) and link.ends_with(stranded_link)
 }
 
 test "a link, good or bad, leaves the reader's own trip alone" {
