@@ -11,11 +11,21 @@ fn every_answer(trip: Trip) -> List<Answer> {
   answers.filter(answer => trip.allows(answer))
 }
 
-test "any trip comes to an end, and reads back from its code" (road: RoadNumber, seed: u16) {
+fn random_trip(road: RoadNumber, seed: u16) -> Logbook {
   var log = Logbook { road, has_driven_on: true }, dice = random.new(seed)
   while dice.choice(every_answer(log.replay())) is some(answer) { log.answers.push(answer) }
+  log
+}
+
+test "any trip comes to an end, and reads back from its code" (road: RoadNumber, seed: u16) {
+  log = random_trip(road, seed)
   expect log.answers.size <= 14
   expect decode(encode(log)) == log
+}
+
+test "any save that shows comics has a code for the same trip" (rest: Logbook, seed: u16) {
+  save = Logbook { ..rest, answers: random_trip(rest.road, seed).answers + rest.answers }
+  if save.replay().is_over() { expect decode(encode(save))?.replay() == save.replay() }
 }
 
 test "a code is refused if it's garbled, cut short, too long or against the rules" {
