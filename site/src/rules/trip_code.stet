@@ -6,7 +6,11 @@ import ./roads { RoadNumber }
 import ./things { Thing }
 import ./trip { Answer }
 
-pub fn encode(log: Logbook) -> Text { "{log.road}-{log.answers.map(encode_answer).join("-")}" }
+// The code has just the answers that were played, since a logbook may be cut short.
+pub fn encode(log: Logbook) -> Text {
+  words = log.replay().episodes.map(episode => encode_answer(episode.answer))
+  "{log.road}-{words.join("-")}"
+}
 
 fn encode_answer(answer: Answer) -> Text {
   match answer {
