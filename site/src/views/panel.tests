@@ -1,4 +1,6 @@
 import test_tabs { BrowserTab, css, open_tab }
+import ../playing { set_out }
+import ../rules/published { old_links }
 
 with test_tabs
 
@@ -17,4 +19,17 @@ test "a long cry doesn't cover the caption on a small phone" {
   tab = open_tab("/?comic=1-hard_way-hard_way-give_up")
   tab.resize(340, 700)
   expect_captions_clear(tab)
+}
+
+test "captions can be read in the game and in the comics, at any width" {
+  set_time_limit(120s)
+  tab = set_out()
+  for address in ["/"] + old_links()[..8].map(link => "/?comic={link.code}") {
+    tab.visit(address)
+    test_tabs.wait(1s)
+    for width in [320, 360, 740, 1280] {
+      tab.resize(width, 700)
+      expect_captions_clear(tab)
+    }
+  }
 }
