@@ -22,9 +22,12 @@
 .picture { position: relative; container-type: inline-size; }
 .picture > svg { width: 100%; }
 
+/* A bubble grows up from its foot until it meets the caption, and then grows down. */
 .bubble {
+  --foot: 10.8cqw;
   position: absolute;
-  bottom: 76%;
+  top: 0;
+  translate: 0 max(-6px, var(--foot) - 100%);
   margin: 0;
   padding: 0.4em 0.9em;
   border: 2px solid var(--ink);
@@ -38,7 +41,7 @@
 
   /* Each is anchored at the end that has its tail, which then stays over the speaker. */
   &.crew { right: 54%; max-width: 44%; }
-  &.stranger { bottom: 69%; left: 64%; max-width: 35%; }
+  &.stranger { --foot: 14cqw; left: 64%; max-width: 35%; }
 
   &::after {
     content: "";
@@ -58,5 +61,5 @@
 
 /* As in any comic, a flashback has round corners. */
 .panel.flashback { --caption: var(--pale-violet); border-radius: 22px; }
-.flashback .bubble.stranger { inset: auto 13% 74% auto; max-width: 44%; }
+.flashback .bubble.stranger { --foot: 11.7cqw; right: 13%; left: auto; max-width: 44%; }
 .flashback .bubble.stranger::after { right: 1.6em; left: auto; }
