@@ -33,6 +33,18 @@ test "a tab that has fallen behind catches up, and doesn't undo or add to what i
   expect tab.texts(css("main")) == other.texts(css("main"))
 }
 
+const catching_up = "Another tab had moved the trip on, so that didn't count. Here's where we are."
+
+test "a tab that has fallen behind says why it didn't change roads" {
+  tab = set_out()
+  other = set_out_elsewhere()
+  remember(other, "Bought last year's baguette", "9:00–9:45")
+  overtake_unheard(tab, other)
+  tab.click("Road 1 of 40")
+  tab.click("Road 2, best 0 stars")
+  expect tab.is_visible("Road 1 of 40") and tab.is_visible(catching_up)
+}
+
 test "a tab that has fallen behind doesn't lower a road's best result" {
   link = old_links().first_where(it => it.stars == 1) else panic("some old trip has one star")
   whole = trip_code.decode(link.code) else panic("an old link can be read")
