@@ -5,6 +5,8 @@ import ./rules/trip_code
 
 with test_tabs
 
+const catching_up = "Another tab had moved the trip on, so that didn't count. Here's where we are."
+
 // A tab that's frozen, or in the back/forward cache, doesn't hear of what another tab saves.
 fn overtake_unheard(tab: BrowserTab, other: BrowserTab) {
   tab.store(:local, "logbook", other.stored(:local, "logbook"), is_heard: false)
@@ -28,12 +30,12 @@ test "a tab that has fallen behind catches up, and doesn't undo or add to what i
   other = set_out_elsewhere()
   remember(other, "Bought last year's baguette", "9:00–9:45")
   overtake_unheard(tab, other)
+  expect not tab.is_visible(catching_up) and not other.is_visible(catching_up)
   tab.click(steps[steps.size - 1])
+  expect tab.is_visible(catching_up)
   expect tab.stored(:local, "logbook") == other.stored(:local, "logbook")
   expect tab.texts(css("main")) == other.texts(css("main"))
 }
-
-const catching_up = "Another tab had moved the trip on, so that didn't count. Here's where we are."
 
 test "a tab that has fallen behind says why it didn't change roads" {
   tab = set_out()
@@ -64,7 +66,7 @@ test "a trip can be played to its end when nothing can be saved" {
   tab = set_out()
   tab.set_storage_full(true)
   cross(tab)
-  expect tab.is_visible("We thought of everything!")
+  expect tab.is_visible("We thought of everything!") and not tab.is_visible(catching_up)
 }
 
 // Presses each control that's in `area`, starting from the same save every time. Two of the
