@@ -2,6 +2,7 @@
 import json { Json }
 import router
 import storage
+import widgets/toasts
 import ./rules/day { Day }
 import ./rules/flashbacks { Flashback }
 import ./rules/logbook { Logbook, Move }
@@ -72,6 +73,10 @@ fn turn_page(next: Logbook) {
   @draft = none
   seen = @log
   @saved.change(it => if it == seen { it = copy next })
+  if @log != next {
+    toasts.show("Another tab had moved the trip on, so that didn't count. Here's where we are.")
+  }
+
   show_stage()
 }
 
