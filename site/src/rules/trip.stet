@@ -75,6 +75,7 @@ spec fn bears_out(day: Day, used_up: [Thing], episode: Episode) -> Bool {
 
 pub fn Trip.new(take road: List<Trouble>) -> Trip {
   claim result.ahead == road and result.episodes.is_empty()
+  claim every thing in result.day.lacks { road.first() is some(first) and first.obvious == thing }
 
   var day = Day()
   phase = meet(edit day, road.first())
@@ -184,6 +185,7 @@ pub fn Trip.answer(edit self, answer: Answer) -> Bool {
   claim result or identical(self, old self)
   claim if result and old @phase is :facing(trouble) {
     @episodes == old @episodes + [Episode { trouble, answer }]
+      and (answer == :give_up or @phase == :past(Episode { trouble, answer }))
   }
 
   claim if result { @day.memories == old @day.memories + memories_in(answer) }
