@@ -119,7 +119,14 @@ pub fn Day.objection(self, flashback: Flashback) -> Objection? {
     some(:shown_packed(thing)) => flashback.complication == :lack(thing) and @has_packed(thing)
     some(:too_costly) => flashback.cost > @coins_left()
     some(:too_bulky) => flashback.bulk() > @room_left()
-    some(:no_time | :banned) | none => true
+    some(:banned) => any start: Time {
+      memory = Memory { flashback, start }
+      memory.is_plausible()
+        and (every fixed in @memories { fixed.leaves_time_for(memory) })
+        and any fixed in @memories { fixed.bans(memory) or memory.bans(fixed) }
+    }
+    // For want of time, see `holds_no_time_back` in itinerary.stet.
+    some(:no_time) | none => true
   }
 
   if not @starts(flashback).is_empty() { return none }

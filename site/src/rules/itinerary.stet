@@ -2,7 +2,7 @@
 // their claims say what a reader of the comics must never be able to catch the story at.
 import ./day { Day, capacity }
 import ./flashbacks { Complication, Favor }
-import ./memory { Stop }
+import ./memory { Memory, Stop }
 import ./things { Thing }
 import ./town { Place, day_end, day_start, walk }
 
@@ -67,6 +67,68 @@ pub proof fn favors_are_owed(day: Day, stop: Stop, favor: Favor) {
   claim any errand in stops(day) { incurs(errand, :favor(favor)) and errand.end <= stop.start }
 
   prove any memory in day.memories { memory.stops().has(stop) }
+}
+
+// If the crew could have walked a route that takes in both the day and a new memory, then its time
+// is offered, unless a ban is in the way or one of the reasons that `Day.objection` vouches for.
+pub proof fn holds_no_time_back(day: Day, memory: Memory, route: [Stop]) {
+  require is_round_trip(route) and memory.start % 15 == 0
+  require every fixed in day.memories {
+    every stop in fixed.stops() { route.has(stop) }
+  }
+
+  require every stop in memory.stops() { route.has(stop) }
+  require if memory.flashback.complication is :favor(favor) { memory.start < favor.start }
+
+  spec objection = day.objection(memory.flashback)
+  claim objection != :no_time
+  claim day.starts(memory.flashback).has(memory.start)
+    or (any fixed in day.memories { fixed.bans(memory) or memory.bans(fixed) })
+    or objection is not (none | some(:no_time | :banned))
+
+  prove every i in 0..route.size {
+    every j in 0..i {
+      route[j].end + walk(route[j].place, route[i].place) <= route[i].start
+    }
+  } by {
+    could_go_direct(route, j, i)
+  }
+
+  prove every i in 0..route.size { route[i].is_possible() } by {
+    town.has_no_shortcuts(:yard, route[0].place, route[i].place)
+    town.has_no_shortcuts(route[i].place, route[route.size - 1].place, :yard)
+  }
+
+  prove memory.is_plausible()
+  prove every fixed in day.memories {
+    fixed.flashback == memory.flashback or fixed.leaves_time_for(memory)
+  }
+}
+
+// From the yard to each stop in turn, while it's open, and back to the yard.
+spec fn is_round_trip(route: [Stop]) -> Bool {
+  every i in 0..route.size {
+    stop = route[i]
+    (from, free_at) = if i == 0 {
+      (Place.yard, day_start)
+    } else {
+      (route[i - 1].place, route[i - 1].end)
+    }
+
+    free_at + walk(from, stop.place) <= stop.start
+      and stop.place.opens <= stop.start < stop.end <= stop.place.closes
+      and (i < route.size - 1 or stop.end + walk(stop.place, :yard) <= day_end)
+  }
+}
+
+proof fn could_go_direct(route: [Stop], from: Int, to: Int) {
+  require is_round_trip(route) and 0 <= from < to < route.size
+  claim route[from].end + walk(route[from].place, route[to].place) <= route[to].start
+
+  if from < to - 1 {
+    could_go_direct(route, from, to - 1)
+    town.has_no_shortcuts(route[from].place, route[to - 1].place, route[to].place)
+  }
 }
 
 spec fn incurs(stop: Stop, complication: Complication) -> Bool {
