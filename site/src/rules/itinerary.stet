@@ -86,6 +86,8 @@ pub proof fn holds_no_time_back(day: Day, memory: Memory, route: [Stop]) {
     or (any fixed in day.memories { fixed.bans(memory) or memory.bans(fixed) })
     or objection is not (none | some(:no_time | :banned))
 
+  // A route only has walks between neighbors, but a day asks for one between any two stops, and
+  // between each stop and the yard.
   prove every i in 0..route.size {
     every j in 0..i {
       route[j].end + walk(route[j].place, route[i].place) <= route[i].start
@@ -127,6 +129,8 @@ proof fn could_go_direct(route: [Stop], from: Int, to: Int) {
 
   if from < to - 1 {
     could_go_direct(route, from, to - 1)
+
+    // Leaving out the stop before the last can't make the walk longer.
     town.has_no_shortcuts(route[from].place, route[to - 1].place, route[to].place)
   }
 }
