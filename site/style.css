@@ -56,8 +56,8 @@ button:not(.plain, .ghost), .button {
   &:active:not(:disabled) { box-shadow: none; translate: 0 3px; }
 }
 
-button:not(.plain, .ghost, .primary) { background: var(--sheet); }
-button:not(.plain, .ghost, .primary, :disabled):hover { background: var(--caption); }
+:is(button, .button):not(.plain, .ghost, .primary) { background: var(--sheet); }
+:is(button, .button):not(.plain, .ghost, .primary, :disabled):hover { background: var(--caption); }
 
 dialog { border: var(--outline); background: var(--sheet); }
 dialog h2 { font-size: 1.5rem; }
