@@ -11,18 +11,25 @@ It's a web page of HTML and SVG, written in Stet. Stet's pages are experimental,
     stet prove          # proves the claims
     stet release        # writes the site to site/dist, to be served at the top of a site
 
+## Questions for the owner
+
+- Should a save outlast a crash? A browser that's killed can lose its last minute of moves and stars. Stet's `:unsent` storage would keep them, but today's saves would have to be moved there, and an older build wouldn't find them.
+- Should old comics be kept? The browser holds one trip, so starting a road erases the last one's comics. It could keep a link for each road.
+- Does it matter that two tabs which move within a few milliseconds can lose one move? Browsers have no lock on this storage.
+
 ## The rules
 
 - Yesterday runs from 8:00 to 20:00, and begins and ends at the truck yard. The crew stays together, and takes 15 minutes to walk a block.
-- Errands start on the quarter hour. A link with any other time is refused, and a save is cut short there.
+- Errands start on the quarter hour. A link with any other time is refused, and a save is cut short there. A save that can't be read at all, such as one with a time outside the day, starts a new game.
 - A flashback is offered only if it fits its place's opening hours and the flashbacks already fixed, with the walks between them. So must any favor that it incurs. Once it's fixed, it never moves, and there's no undo.
 - There are 14 coins and 9 crates. Everything was on the truck at dawn, so using a thing frees no room.
-- Nothing remembered may contradict a lack that the story has shown. Nor does the story show a lack of something that's packed. A flashback isn't part of the story until its time is fixed.
+- Nothing remembered may contradict a lack that the story has shown. Nor does the story show a lack of something that's packed. A flashback isn't part of the story until its time is fixed, so until then its lack is listed apart, and isn't drawn.
 - Anything that the crew has with them can be used for free on one later trouble that it suits.
 - If nothing at hand helps, the crew can take the hard way, twice. That shows that they lack whatever would have helped and isn't packed. After that they can only find a flashback or give up.
 - A pursuer catches up after two more troubles, or else at the end of the road.
 - Reaching the sea earns three stars, less one for each hard way.
-- Tabs share one trip. If a tab has missed another's moves, its next move or change of road only brings it up to date.
+- Tabs share one trip. If a tab has missed another's moves, its next move or change of road only brings it up to date, and it says so.
+- Starting a road erases the last trip and its comics. The page warns of that beside each button that does it.
 
 ## What's proved
 
@@ -35,13 +42,14 @@ These hold for every trip, including one that's read from a save or a link. They
 - The crew never stops at a place after being banned from it. A ban covers no other place, and no earlier visit.
 - The coins spent and the crates filled are whole numbers, and at most 14 and 9.
 - Nothing that's recorded as a lack is ever packed.
-- If a flashback is ruled out for a lack, for something that's packed, or for coins or crates, that reason is true.
+- Any quarter hour at which the crew could have fitted a flashback in is offered, unless a ban, a lack, something that's packed, or the coins or crates rule it out.
+- If a flashback is ruled out, the reason is true.
 
 **The crossing** (trip)
 
 - Every flashback that's offered has a time, and the trip accepts just the flashbacks and times that are offered.
-- An accepted answer becomes the next episode. Yesterday holds just the flashbacks that the episodes chose, at the times that they chose. A refused answer changes nothing.
-- An answer records just the lacks that it shows: a flashback's catch, or whatever would have helped a crew that did without and isn't packed. Driving on can only add the next trouble's obvious thing.
+- An accepted answer becomes the next episode, and unless it's giving up, the trip then waits for the player to drive on. Yesterday holds just the flashbacks that the episodes chose, at the times that they chose. A refused answer changes nothing.
+- An answer records just the lacks that it shows: a flashback's catch, or whatever would have helped a crew that did without and isn't packed. Setting out or driving on can only add the next trouble's obvious thing.
 - Whatever got the truck past a trouble was packed. If the crew did without, everything that would have helped is a lack or is used up.
 - A packed thing can always have its free use on a trouble that it suits, and never gets a second.
 - The hard way is allowed just when nothing at hand helps and it has been taken less than twice. After the second time, giving up takes its place. So every trouble has some answer.
@@ -52,7 +60,7 @@ These hold for every trip, including one that's read from a save or a link. They
 - A logbook is played up to its first answer that breaks a rule, and no further.
 - Playing the logbook that a move writes gives the old trip with just that move made. So no move changes a fixed flashback or forgets a lack.
 
-The compiler also checks, by the claims in app.stet, that no handler saves anything except through game.stet's `make`, `start` and `record_stars`.
+The compiler also checks, by the claims in app.stet, that no handler saves anything except through game.stet's `make`, `start` and `record_stars`. They don't say when those may be called.
 
 ### Where the proofs stop
 
@@ -63,15 +71,17 @@ The compiler also checks, by the claims in app.stet, that no handler saves anyth
 
 ## What's only tested
 
-- That no time which could be lived is held back, and the totals of free and walking time. These are compared with a plain model that shares only the tables, on generated days. The times are also compared for every pair of flashbacks.
-- Whether a flashback is ruled out for a ban or for want of time.
+- The totals of free and walking time. These are compared with a plain model that shares only the tables, on generated days. The model checks the offered times too.
 - That every road can be crossed with three stars, by a search of all 40, and that random trips come to an end.
 - That the words tell of just the lacks that are recorded, panel by panel on 80 trips and on the page for one. No line of a flashback or a trouble names a thing that might or might not be packed. These tests, in story/continuity.tests, know things by their names, and a lack only in the form "no rope".
+- That the page lists just the recorded lacks as shown, and crosses out no others, as each flashback is picked, dropped and fixed.
 - That all 40 roads and every term are as they were published, that 80 old links read back with the same stars, and that an old save opens.
-- What the page shows, including the gauges, the diary, the map, the day bar and the comics.
+- What the page shows, including the gauges, the diary, the map, the day bar and the comics, and that no bubble covers a caption.
+- Choosing a time by mouse and by touch, where a scroll leaves it alone.
+- That no control erases a trip or its comics without a warning.
 - Saving and links, play with the storage full, and play from two tabs, even if one has missed the other's moves.
 
-The drawings were checked by eye, and so was whether a line hints at a lack in other words. The layout for printing hasn't been checked. Browsers have no lock on their storage, so if two tabs move within a few milliseconds, one move can still be lost.
+Three things were only checked by eye: the drawings, whether a line hints at a lack in other words, and the layout for printing, in Chromium's PDFs on A4 and Letter.
 
 ## The code
 
