@@ -11,12 +11,6 @@ It's a web page of HTML and SVG, written in Stet. Stet's pages are experimental,
     stet prove          # proves the claims
     stet release        # writes the site to site/dist, to be served at the top of a site
 
-## Questions for the owner
-
-- Should a save outlast a crash? A browser that's killed can lose its last minute of moves and stars. Stet's `:unsent` storage would keep them, but today's saves would have to be moved there, and an older build wouldn't find them.
-- Should old comics be kept? The browser holds one trip, so starting a road erases the last one's comics. It could keep a link for each road.
-- Does it matter that two tabs which move within a few milliseconds can lose one move? Browsers have no lock on this storage.
-
 ## The rules
 
 - Yesterday runs from 8:00 to 20:00, and begins and ends at the truck yard. The crew stays together, and takes 15 minutes to walk a block.
@@ -30,6 +24,27 @@ It's a web page of HTML and SVG, written in Stet. Stet's pages are experimental,
 - Reaching the sea earns three stars, less one for each hard way.
 - Tabs share one trip. If a tab has missed another's moves, its next move or change of road only brings it up to date, and it says so.
 - Starting a road erases the last trip and its comics. The page warns of that beside each button that does it.
+
+### Looking ahead
+
+- "Up ahead" names the next three troubles. Under each, "With us" has the things that suit it and still have their free use, and one that's under more than one trouble is marked as good for only one. "Could still remember" has the flashbacks that it would offer if the crew got there with no other flashback and no hard way. If there's neither, it says "Nothing in sight".
+- While a flashback is being timed, "Up ahead" is as it would be with that flashback fixed, pursuer included. The count of troubles waits until it is fixed.
+- An offer names the troubles now up ahead that its thing or its tagalong also helps with. A thing at hand names those that it could be kept for.
+- A flashback that's being timed lists every other that fits yesterday now and then wouldn't. Those that all of its times shut out are under "Whenever it was", and the rest are under "At this time".
+- "Leave the most room" slides it to the time that shuts out the fewest. Ties go to the most time left, and then to the earliest. It fixes nothing, and a flashback still opens at its earliest time.
+- The day bar and the buttons hold still while these lists change.
+- Looking ahead is no part of the story. It saves nothing, and neither records nor tells of a lack, so the lists give no reasons.
+
+### The comics
+
+- At each stop in "The Day Before", the crew carries all that they picked up earlier by the clock, apart from what fills no crate. The more crates that fills, the more worn they look.
+- A truck with no crate filled sets out to a line of its own, even if the crew has a permit or has learned something.
+
+## Limits
+
+- A browser that crashes may lose its last minute of moves and stars.
+- The browser holds one trip. A link or a print is how comics are kept.
+- Two tabs that move within a few milliseconds of each other can lose one move.
 
 ## What's proved
 
