@@ -1,6 +1,11 @@
 import ./day { Day }
 import ./flashbacks { Flashback }
+import ./logbook { Logbook }
 import ./memory { Memory, Time }
+import ./roads { RoadNumber }
+import ./town { at }
+import ./trip { Answer, Trip }
+import ./trip_code
 
 pub fn day_with(memories: [(Flashback, Time)]) -> Day {
   var day = Day()
@@ -11,4 +16,35 @@ pub fn day_with(memories: [(Flashback, Time)]) -> Day {
   }
 
   day
+}
+
+pub fn fixed(flashback: Flashback, hour: Int, minute: Int = 0) -> Answer {
+  :remember(Memory { flashback, start: at(hour, minute: minute) })
+}
+
+// The truck has given these answers, and has come to the next trouble.
+pub fn save_after(road: RoadNumber, answers: [Answer]) -> Logbook {
+  save = Logbook { road, answers, has_driven_on: true }
+  if save.replay().episodes.size < answers.size { panic("an answer was refused") }
+  save
+}
+
+// The first eleven answers of a three-star trip on road 1. Grandpa then clears the wedding.
+pub const first_crossing: List<Answer> = [
+  fixed(:planks, 9), fixed(:magnet, 10), :unpack(:goat), fixed(:gossip, 17, minute: 30),
+  fixed(:rope, 11, minute: 15), fixed(:parasol, 12, minute: 30), :unpack(:planks), :unpack(:gossip),
+  :unpack(:magnet), :unpack(:parasol), fixed(:camel_talk, 13, minute: 45),
+]
+
+// A published trip as it stood at each of its panels, both before and after driving on.
+pub fn panels_of(code: Str) -> List<Trip> {
+  whole = trip_code.decode(code) else panic("an old link can be read")
+  var panels = List<Trip>()
+  for count in 0..=whole.answers.size {
+    for has_driven_on in [false, true] {
+      panels.push(Logbook { ..whole, answers: whole.answers[..count], has_driven_on }.replay())
+    }
+  }
+
+  panels
 }

@@ -108,8 +108,12 @@ pub fn Trip.offers(self, trouble: Trouble) -> List<Flashback> {
       == (trouble.yields_to(flashback.thing) and not @day.starts(flashback).is_empty())
   }
 
+  offers_on(@day, trouble)
+}
+
+pub fn offers_on(day: Day, trouble: Trouble) -> List<Flashback> {
   Flashback.all.filter(
-    flashback => trouble.yields_to(flashback.thing) and @day.objection(flashback) is none
+    flashback => trouble.yields_to(flashback.thing) and day.objection(flashback) is none
   )
 }
 
