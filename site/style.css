@@ -3,6 +3,7 @@
 @import "./styles/panel.css";
 @import "./styles/cover.css";
 @import "./styles/today.css";
+@import "./styles/outlook.css";
 @import "./styles/planner.css";
 @import "./styles/yesterday.css";
 @import "./styles/comics.css";

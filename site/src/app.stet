@@ -7,6 +7,7 @@ import ./views/masthead { Masthead }
 import ./views/planner { Planner }
 import ./views/route { Route }
 import ./views/stage { Moving, Stopped }
+import ./views/up_ahead { UpAhead }
 import ./views/yesterday { Yesterday }
 
 // A handler can only change the save by making a move, or by starting a road afresh.
@@ -35,6 +36,7 @@ view Crossing() {
   <div class="crossing">
     <section class="today" aria-label="Today">
       <Route trip={game.current}/>
+      <UpAhead/>
       if game.draft is some(draft) {
         <Planner draft={draft}/>
       } else if game.current.phase is :past(episode) {
@@ -44,6 +46,6 @@ view Crossing() {
         <Stopped key={game.log} trip={game.current} trouble={trouble}/>
       }
     </section>
-    <Yesterday trip={game.current} day={game.shown_day} draft={game.draft}/>
+    <Yesterday trip={game.current} day={game.shown.day} draft={game.draft}/>
   </div>
 }

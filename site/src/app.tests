@@ -32,7 +32,7 @@ test "the first trouble shows a lack, and offers every flashback but that one" {
   expect tab.texts(css(".offer:first-child .prices span")) == ["1 h", "0 coins", "3 crates"]
   expect tab.texts(css(".ruled-out li"))
     == ["Borrowed the golden shovel The story has shown that we have no shovel."]
-  expect tab.texts(css(".coming")) == ["Up ahead: A dead engine · A seated camel · The border post"]
+  expect tab.texts(css(".up-ahead h3")) == ["A dead engine", "A seated camel", "The border post"]
 }
 
 test "the hard way says what it will rule out, and can be declined" {
@@ -116,5 +116,5 @@ test "a pursuer joins the road ahead" {
   use(tab, "goat")
   remember(tab, "Ordered a honey cake", "9:00–10:00")
   expect tab.is_visible("Trouble 5 of 13")
-  expect tab.texts(css(".coming")) == ["Up ahead: A sunburnt hermit · The bees · The gorge"]
+  expect tab.texts(css(".up-ahead h3")) == ["A sunburnt hermit", "The bees", "The gorge"]
 }

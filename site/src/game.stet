@@ -3,12 +3,12 @@ import json { Json }
 import router
 import storage
 import widgets/toasts
-import ./rules/day { Day }
 import ./rules/flashbacks { Flashback }
 import ./rules/logbook { Logbook, Move }
 import ./rules/memory { Memory, Time }
+import ./rules/outlook { outlook }
 import ./rules/roads { RoadNumber }
-import ./rules/trip { Answer }
+import ./rules/trip { Answer, Trip }
 
 // The most stars that the player has earned on each road.
 data Records { stars: Map<Int, Int> = Map() }
@@ -24,12 +24,13 @@ pub live is_under_way = not @log.answers.is_empty() and not @current.is_over()
 // A flashback that has been picked, but whose time isn't fixed yet.
 pub var draft: Memory? = none
 
-// Yesterday as it would be with the draft.
-pub live shown_day = with_draft(@current.day, @draft)
+// The trip as it would be with the draft fixed. It's only looked at, and never saved.
+pub live shown = with_draft(@current, @draft)
+pub live shown_outlook = outlook(@shown)
 
-fn with_draft(take day: Day, extra: Memory?) -> Day {
-  if extra is some(memory) and day.fits(memory) { day.remember(memory) }
-  day
+fn with_draft(take trip: Trip, extra: Memory?) -> Trip {
+  if extra is some(memory) { _ = trip.answer(:remember(memory)) }
+  trip
 }
 
 pub fn pick(flashback: Flashback) {

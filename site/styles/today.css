@@ -5,7 +5,7 @@
 .today h2 { font-size: 1.3rem; }
 
 /* On a short, wide screen the caption goes beside the picture, to leave room for the choices. */
-@media (width >= 62rem) and (height < 48rem) {
+@media (width >= 62rem) and (height < 64rem) {
   .today .panel { display: grid; grid-template-columns: 1fr 2.4fr; }
   .today .caption { align-content: center; border-right: var(--outline); border-bottom: 0; font-size: 1.3rem; }
 }
@@ -18,7 +18,6 @@
   justify-content: space-between;
 
   .patience { display: flex; gap: 0.4rem; align-items: center; font-weight: 700; }
-  .coming { width: 100%; color: var(--faded-ink); }
 }
 
 .milestones {

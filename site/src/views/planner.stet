@@ -70,7 +70,7 @@ view DraggableDay(draft: Memory, starts: List<Time>) {
   }
 
   <DayBar
-    day={game.shown_day}
+    day={game.shown.day}
     draft={draft}
     on.pointerdown={
       if event.button != 0 or @dragged_from is not none { return }

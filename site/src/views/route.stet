@@ -1,16 +1,11 @@
-// How far the truck has come, what's coming, and how much patience the crew has left.
+// How far the truck has come, and how much patience the crew has left.
 import icons { Icon }
 import ../rules/trip { Trip, patience }
-
-// The player sees this many troubles coming, and can pack with them in mind.
-const lookahead = 3
 
 pub view Route(trip: Trip) {
   live is_facing = trip.phase is :facing(_)
   live met = trip.episodes.size + (if @is_facing { 1 } else { 0 })
   live total = trip.episodes.size + trip.ahead.size
-  live coming =
-    trip.ahead[trip.ahead.size - (@total - @met)..].map(trouble => "{trouble.label}") + ["The sea"]
 
   <div class="route">
     <h2>"Trouble {@met} of {@total}"</h2>
@@ -25,7 +20,6 @@ pub view Route(trip: Trip) {
       <Icon name={icons.waves}/>
     </div>
     <span class="patience">"Patience"<Stars count={trip.patience_left()} out_of={patience}/></span>
-    <p class="coming"><b>"Up ahead: "</b>{@coming[..min(lookahead, @coming.size)].join(" · ")}</p>
   </div>
 }
 
