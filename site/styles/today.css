@@ -80,6 +80,8 @@
   .catch { padding-top: 0.3rem; border-top: 1px dashed var(--faded-ink); }
 }
 
+.later-uses { display: block; }
+.later-uses b { color: #2c6626; }
 .catch b { color: var(--alarm); }
 
 .fine-print, .aftermath {

@@ -35,3 +35,8 @@ fn prospect(trip: Trip, position: Int) -> Prospect {
 pub fn is_wanted_twice(prospects: [Prospect], thing: Thing) -> Bool {
   prospects.count(it => it.with_us.has(thing)) > 1
 }
+
+// The troubles up ahead that any of these things suits.
+pub fn suited_by(prospects: [Prospect], things: [Thing]) -> List<Trouble> {
+  prospects.map(it => it.trouble).filter(trouble => things.any(thing => trouble.yields_to(thing)))
+}

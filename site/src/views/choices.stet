@@ -4,6 +4,8 @@ import widgets/dialog
 import ../art/props { Badge }
 import ../game
 import ../rules/flashbacks { Flashback }
+import ../rules/outlook { suited_by }
+import ../rules/things { Thing }
 import ../rules/town { span }
 import ../rules/trip { Answer, Trip }
 import ../rules/troubles { Trouble }
@@ -15,17 +17,7 @@ pub view Choices(trip: Trip, trouble: Trouble) {
   live offers = trip.offers(trouble)
 
   <div class="choices">
-    for thing in trip.at_hand(trouble) {
-      <button
-        class="plain at-hand"
-        aria-label="Use the {road_lines.noun(thing)}"
-        on.click={game.answer(:unpack(thing))}
-      >
-        <Badge thing={thing}/>
-        <strong>"Use the {road_lines.noun(thing)}"</strong>
-        <span>"Already with us, and good for one more trick. It costs yesterday nothing."</span>
-      </button>
-    }
+    for thing in trip.at_hand(trouble) { <AtHand thing={thing}/> }
     <h2>
       if @offers.is_empty() { "No flashback fits" } else { "Luckily, yesterday we…" }
     </h2>
@@ -40,6 +32,22 @@ pub view Choices(trip: Trip, trouble: Trouble) {
       <LastResort trip={trip} trouble={trouble}/>
     </div>
   </div>
+}
+
+view AtHand(thing: Thing) {
+  <button
+    class="plain at-hand"
+    aria-label="Use the {road_lines.noun(thing)}"
+    aria-describedby="trick-{thing.name}"
+    on.click={game.answer(:unpack(thing))}
+  >
+    <Badge thing={thing}/>
+    <strong>"Use the {road_lines.noun(thing)}"</strong>
+    <span id="trick-{thing.name}">
+      "Already with us, and good for one more trick. It costs yesterday nothing."
+      <LaterUses lead="Or keep it for" things={[thing]}/>
+    </span>
+  </button>
 }
 
 view Offer(flashback: Flashback) {
@@ -60,9 +68,18 @@ view Offer(flashback: Flashback) {
         <span><Icon name={icons.coins}/>{flashback.cost.with_noun("coin", "coins")}</span>
         <span><Icon name={icons.box}/>{flashback.bulk().with_noun("crate", "crates")}</span>
       </span>
+      <LaterUses lead="Also helps with" things={flashback.load()}/>
       <span class="catch"><b>"The catch: "</b>{town_lines.small_print(flashback)}</span>
     </span>
   </button>
+}
+
+view LaterUses(lead: Str, things: List<Thing>) {
+  live names = suited_by(game.shown_outlook, things).map(trouble => trouble.label.lower_ascii())
+
+  if not @names.is_empty() {
+    <span class="later-uses"><b>"{lead}: "</b>{@names.join(", ")}</span>
+  }
 }
 
 view RuledOut(trip: Trip, trouble: Trouble) {
