@@ -23,10 +23,10 @@
 }
 
 /* This is room for the usual outlook, so the panel below doesn't jump from one move to the next. */
-@media (width >= 62rem) { .up-ahead ol { min-height: 9.3rem; } }
+@media (width >= 62rem) { .up-ahead ol { min-height: 9.5rem; } }
 
-/* On a phone the outlook comes after the panel, to be in view beside the choices and the day bar. */
-@media (width < 36rem) {
+/* On a narrow screen it comes after the panel, to be in view with the choices and the day bar. */
+@media (width < 62rem) {
   .today > :is(.route, .panel, .aftermath) { order: -1; }
 }
 

@@ -16,6 +16,22 @@
   select { width: auto; height: auto; border: 2px solid var(--ink); font-weight: 700; }
 }
 
+.shut-out {
+  display: grid;
+  gap: 2px 0.75rem;
+
+  h3 { font-size: 1rem; line-height: 1.7rem; white-space: nowrap; }
+  .whenever li { background: #f6d3c8; }
+  .at-this-time li { background: var(--caption); }
+
+  @media (width >= 36rem) {
+    grid-template-columns: auto minmax(0, 1fr);
+
+    > div { display: grid; grid-column: 2; grid-template-columns: 6.5rem minmax(0, 1fr); }
+    > div h4 { margin: 0.4rem 0 0; }
+  }
+}
+
 .day-bar {
   position: relative;
   height: 3.2rem;

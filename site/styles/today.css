@@ -6,7 +6,7 @@
 
 /* On a short, wide screen the caption goes beside the picture, to leave room for the choices. */
 @media (width >= 62rem) and (height < 64rem) {
-  .today .panel { display: grid; grid-template-columns: 1fr 2.4fr; }
+  .today .panel { display: grid; grid-template-columns: 1fr clamp(26rem, 62vh, 36rem); }
   .today .caption { align-content: center; border-right: var(--outline); border-bottom: 0; font-size: 1.3rem; }
 }
 

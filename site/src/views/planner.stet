@@ -3,14 +3,20 @@ import icons { Icon }
 import ../art/street { StopScene }
 import ../game
 import ../rules/memory { Memory, Time }
+import ../rules/timing { Losses, Timing, losses, roomiest, timings }
 import ../rules/town { clock }
 import ../story/town_lines
 import ./day_bar { DayBar, Stretch, time_along }
 import ./panel { Panel }
+import ./thing_list { FlashbackList, Steady }
 
 pub view Planner(draft: Memory) {
   live errand = draft.errand()
-  live starts = game.current.day.starts(draft.flashback)
+
+  // These follow the flashback and not its time, so that sliding doesn't work them out again.
+  live flashback = draft.flashback
+  live options = timings(game.current.day, @flashback)
+  live starts = @options.map(option => option.start)
 
   <Panel
     class="flashback"
@@ -23,8 +29,10 @@ pub view Planner(draft: Memory) {
     <header>
       <h2>"When was that?"</h2>
       <TimeStepper draft={draft} starts={@starts}/>
+      <button on.click={game.move_draft(roomiest(@options)?.start)}>"Leave the most room"</button>
     </header>
     <DraggableDay draft={draft} starts={@starts}/>
+    <ShutOut start={draft.start} options={@options}/>
     <footer>
       <p class="catch"><b>"The catch: "</b>{town_lines.small_print(draft.flashback)}</p>
       <button on.click={game.drop_draft()}>"No, wait"</button>
@@ -86,4 +94,33 @@ view DraggableDay(draft: Memory, starts: List<Time>) {
       <Stretch class="gap" start={start} end={start + draft.flashback.minutes}/>
     }
   </DayBar>
+}
+
+// It gives no reasons, since one could tell of a lack that the story hasn't shown.
+view ShutOut(start: Time, options: List<Timing>) {
+  live worst = options.max_by(option => option.shut_out.size)
+
+  <Steady>
+    view fullest() {
+      if @worst is some(option) { <LossLists lost={losses(option, options)}/> }
+    }
+    <div role="status">
+      <span class="sr-only">"At {clock(start)}:"</span>
+      if options.first_where(option => option.start == start) is some(chosen) {
+        <LossLists lost={losses(chosen, options)}/>
+      }
+    </div>
+  </Steady>
+}
+
+view LossLists(lost: Losses) {
+  <div class="shut-out">
+    if lost.whenever.is_empty() and lost.at_this_time.is_empty() {
+      <h3>"It shuts nothing out"</h3>
+    } else {
+      <h3>"It shuts out"</h3>
+      <FlashbackList class="whenever" heading="Whenever it was" flashbacks={lost.whenever}/>
+      <FlashbackList class="at-this-time" heading="At this time" flashbacks={lost.at_this_time}/>
+    }
+  </div>
 }

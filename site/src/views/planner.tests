@@ -1,5 +1,6 @@
 import test_tabs { css }
-import ../playing { remember, set_out }
+import ../playing { remember, resume, set_out }
+import ../rules/helpers { fixed, save_after }
 
 with test_tabs
 
@@ -126,4 +127,76 @@ fn hours_covered(tab: test_tabs.BrowserTab, selector: Str) -> List<(Int, Int)> {
 
 fn hour_at(bar: test_tabs.BoundingBox, x: F64) -> Int {
   (8.0 + 12.0 * (x - bar.x) / bar.width).round().to_int() else panic("the bar has no width")
+}
+
+fn shut_out(tab: test_tabs.BrowserTab) -> List<Text> { tab.texts(css(".planner [role=status]")) }
+
+test "what a flashback shuts out follows its time, and leaving the most room fixes nothing" {
+  tab = set_out()
+  saved = tab.stored(:local, "logbook")
+  tab.click("Borrowed some planks")
+  expect shut_out(tab) == ["At 9:00: It shuts out Whenever it was Atlas"]
+  tab.type("Time", "9:45–10:45")
+  expect shut_out(tab)
+    == ["At 9:45: It shuts out Whenever it was Atlas At this time Cake Stale baguette"]
+  tab.type("Time", "12:15–13:15")
+  expect shut_out(tab)
+    == ["At 12:15: It shuts out Whenever it was Atlas At this time Permit Engine know-how"]
+  tab.press_in("Leave the most room", "enter")
+  expect tab.value("Time") == "9:00" and tab.is_focused("Leave the most room")
+  expect tab.stored(:local, "logbook") == saved
+}
+
+test "a flashback opens at its earliest time, even if another leaves more room" {
+  tab = resume(save_after(11, [fixed(:engine_lore, 11)]))
+  tab.click("Bought a block of ice")
+  expect shut_out(tab)
+    == ["At 13:30: It shuts out Whenever it was Fireworks At this time Parasol Camel lessons"]
+  expect tab.texts(css(".yesterday .gauges dd"))[0] == "6 h"
+  tab.click("Leave the most room")
+  expect shut_out(tab)
+    == ["At 18:00: It shuts out Whenever it was Fireworks At this time Compass Costumes"]
+  expect tab.texts(css(".yesterday .gauges dd"))[0] == "7 h"
+}
+
+test "a group with nothing in it is left out" {
+  tab = set_out()
+  tab.click("Studied conversational Camel")
+  tab.type("Time", "16:00–18:00")
+
+  // Three of these owe a favor that clashes, and the tuba would bring a ban from the library.
+  expect shut_out(tab)
+    == ["At 16:00: It shuts out At this time Permit Engine know-how Costumes Tuba"]
+}
+
+test "a flashback that shuts nothing out says so" {
+  tab = resume(save_after(6, []))
+  tab.click("Borrowed the golden shovel")
+  expect shut_out(tab) == ["At 10:00: It shuts nothing out"]
+}
+
+test "the day bar and the buttons hold still while the lists change" {
+  set_time_limit(120s)
+  (save, title) = each(
+    (save_after(1, []), "Borrowed some planks"),
+    (save_after(31, [fixed(:cake, 8, minute: 30)]), "Had lunch with the mechanic's aunt"),
+  )
+  tab = resume(save)
+  tab.resize(each(320, 390, 740, 1280), 700)
+  tab.click(title)
+  expect not tab.overflows_horizontally(css("html"))
+
+  // At the foot of the page, even a list that shrank below them would move them.
+  tab.scroll_by(css(".planner"), 0.0, each(0.0, 3000.0))
+  controls = css(".planner :is(.day-bar, button, select)")
+  tab.focus("Time")
+  before = tab.bounding_boxes(controls)
+  var seen = Set<List<Text>>()
+  for _ in tab.texts(css("option")) {
+    seen.add(tab.texts(css(".prospect, .shut-out")))
+    tab.press("down")
+    expect tab.bounding_boxes(controls) == before
+  }
+
+  expect seen.size > 2
 }
