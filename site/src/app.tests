@@ -23,6 +23,19 @@ test "the rules can be read in the middle of a flashback, without losing it" {
   expect tab.count(css("dialog")) == 0 and tab.is_visible("When was that?")
 }
 
+test "the rules explain each term of looking ahead, and open at their top on a phone" {
+  tab = set_out()
+  tab.resize(360, 640)
+  tab.click("How to play")
+  expect tab.bounding_box(css("dialog h2")).y > 0.0
+  for term in [
+    "With us", "good for only one", "Could still remember", "Nothing in sight", "Also helps with",
+    "Or keep it for", "Whenever it was", "At this time", "Leave the most room",
+  ] {
+    expect tab.has_text(css("dialog"), term)
+  }
+}
+
 test "the first trouble shows a lack, and offers every flashback but that one" {
   tab = set_out()
   expect tab.texts(css(".bubble.crew")) == ["What do you mean, we have no shovel?"]

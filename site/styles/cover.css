@@ -56,6 +56,8 @@
   .prop { width: 3.2rem; height: 3.2rem; }
 }
 
+.looking-ahead { margin-top: 1rem; }
+
 .roads {
   display: grid;
   gap: 0.4rem;

@@ -6,8 +6,10 @@ import ../rules/trip { patience }
 
 pub view HelpDialog(on.close) {
   <dialog.Dialog aria-label="How to play" on.close={on.close()}>
-    <h2>"How to play"</h2>
+    // With the focus on its one button, the dialog would open scrolled to its end.
+    <h2 tabindex="-1" autofocus>"How to play"</h2>
     <Rules/>
+    <LookingAhead/>
     <footer><button class="primary" on.click={on.close()}>"Got it"</button></footer>
   </dialog.Dialog>
 }
@@ -28,6 +30,25 @@ pub view Rules() {
     <Rule picture={:compass} title="Reach the sea">
       "The crew will do {patience} troubles the hard way. Each costs a star, and shows what you "
       "didn't pack."
+    </Rule>
+  </ul>
+}
+
+view LookingAhead() {
+  <ul class="rules looking-ahead">
+    <Rule picture={:atlas} title="Look up ahead">
+      "Under each coming trouble, “With us” has the things that suit it and still have their free "
+      "use. One that's under two troubles is good for only one. “Could still remember” has the "
+      "flashbacks that it will offer, if you get there with no other flashback and no hard way. With "
+      "neither, there's “Nothing in sight”."
+    </Rule>
+    <Rule picture={:rope} title="Choose with that in mind">
+      "“Also helps with” and “Or keep it for” name the troubles up ahead that a choice would suit too."
+    </Rule>
+    <Rule picture={:parasol} title="See what it shuts out">
+      "As you slide a flashback, “Up ahead” follows it, and you see which others would stop fitting. "
+      "Some go “Whenever it was”, and some only “At this time”. “Leave the most room” slides it to "
+      "the time that shuts out the fewest. Looking fixes nothing."
     </Rule>
   </ul>
 }
