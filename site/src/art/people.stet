@@ -1,6 +1,8 @@
 // The cast. Everyone has the same body and face, and is told apart by colors, hair and a hat.
+import ../rules/things { Thing }
+import ./props { Prop }
 
-pub type Mood = glad | worried | cross
+pub type Mood = glad | worried | cross | weary
 
 pub table Character | skin: Literal | coat: Literal {
   marge             | "skin-dark"   | "blue"
@@ -31,6 +33,10 @@ pub view Head(who: Character, mood: Mood) {
     :glad => <path class="white thin" d="M-7 9h14q-1 7-7 7t-7-7z"/>
     :worried => <path class="thin" d="M-6 13q3-3 6-1t6-1M-12 -5l7-3M12 -5l-7-3"/>
     :cross => <path class="thin" d="M-6 14q6-5 12 0M-12 -8l8 3M12 -8l-8 3"/>
+    :weary => {
+      <path class="thin" d="M-12 -1l9-2M12 -1l-9-2M-11 5q4 3 8 0M11 5q-4 3-8 0"/>
+      <path class="pink thin" d="M-7 12H7M-1 12v6a4 4 0 0 0 7 0v-6"/>
+    }
   }
 }
 
@@ -96,23 +102,81 @@ view Mustache() {
   <path class="dark thin" d="M0 5q-8 1-16-1q4 8 16 3q12 5 16-3q-8 2-16 1z"/>
 }
 
-// A person stands with their feet at (x, y), and is about 120 tall.
-pub view Person(who: Character, mood: Mood, x: Int, y: Int = 0, scale: F64 = 1.0) {
+// A person stands with their feet at (x, y), and is about 120 tall. With each step of `wear` they
+// sag and stoop a little more. `load` is stacked on their head.
+pub view Person(
+  who: Character,
+  mood: Mood,
+  x: Int,
+  y: Int = 0,
+  scale: F64 = 1.0,
+  wear: Int = 0,
+  load: List<Thing> = [],
+) {
+  live sag = wear * 3 / 2
+
   <g transform="translate({x} {y}) scale({scale})">
-    <path class="limb" d="M-9 -28V0h-8M9 -28V0h8"/>
-    match mood {
-      :glad => <path class="limb" d="M-15 -68l-15-8-6-20M15 -68l15-8 6-20"/>
-      :worried => <path class="limb" d="M-15 -68q-14 10-14 30M15 -68q14 10 14 30"/>
-      :cross => <path class="limb" d="M-15 -70l-20 16 15 12M15 -70l20 16-15 12"/>
-    }
-    <path class={who.coat} d="M-22 -26q0-56 22-56t22 56z"/>
-    <path class="eyes" d="M0 -60v.1M0 -46v.1"/>
-    <g transform="translate(0 -97)"><Head who={who} mood={mood}/></g>
+    <path
+      class="limb"
+      d="M-9 {@sag - 28}L{-9 - @sag} -12L-9 0h-8M9 {@sag - 28}L{9 + @sag} -12L9 0h8"
+    />
+    <g class="torso" transform="translate(0 {@sag}) rotate({wear} 0 -28)">
+      match mood {
+        _ if not load.is_empty() => <path
+          class="limb"
+          d="M-15 -68l-17-26 10-36M15 -68l17-26-10-36"
+        />
+        :glad => <path class="limb" d="M-15 -68l-15-8-6-20M15 -68l15-8 6-20"/>
+        :worried | :weary => <path class="limb" d="M-15 -68q-14 10-14 30M15 -68q14 10 14 30"/>
+        :cross => <path class="limb" d="M-15 -70l-20 16 15 12M15 -70l20 16-15 12"/>
+      }
+      <path class={who.coat} d="M-22 -26q0-56 22-56t22 56z"/>
+      <path class="eyes" d="M0 -60v.1M0 -46v.1"/>
+      <g transform="translate(0 -97)"><Head who={who} mood={mood}/><Sweat drops={wear / 3}/></g>
+      <g class="carried" transform="translate(0 -138) rotate({-wear}) scale({0.68 / scale})">
+        for i, thing in load key thing {
+          <g transform="translate({i % 2 * 8} {-i * 47})"><Prop thing={thing}/></g>
+        }
+      </g>
+    </g>
   </g>
 }
 
-pub view Crew(mood: Mood, x: Int, y: Int = 0) {
-  <Person who={:otto} mood={mood} x={x - 58} y={y} scale={1.08}/>
-  <Person who={:marge} mood={mood} x={x} y={y}/>
-  <Person who={:pip} mood={mood} x={x + 52} y={y} scale={0.8}/>
+view Sweat(drops: Int) {
+  for i in 0..drops {
+    <path
+      class="frost thin"
+      transform="translate({if i % 2 == 0 { -19 } else { 19 }} {i * 9 - 6})"
+      d="M0 -7q8 11 0 12q-8-1 0-12z"
+    />
+  }
+}
+
+// With this many crates to carry, the crew is too tired to feel anything else.
+const exhausting = 6
+
+// `wear` is how many crates they've had to carry, and `load` is what they haven't put down yet.
+pub view Crew(mood: Mood, x: Int, y: Int = 0, wear: Int = 0, load: List<Thing> = []) {
+  live face = if wear >= exhausting { Mood.weary } else { mood }
+  live shares = share_out(load)
+
+  <Person who={:otto} mood={@face} x={x - 58} y={y} scale={1.08} wear={wear} load={@shares.otto}/>
+  <Person who={:marge} mood={@face} x={x} y={y} wear={wear} load={@shares.marge}/>
+  <Person who={:pip} mood={@face} x={x + 52} y={y} scale={0.8} wear={wear} load={@shares.pip}/>
+}
+
+data Shares { otto: List<Thing> = [], marge: List<Thing> = [], pip: List<Thing> = [] }
+
+// Pip can only manage one thing, and a fourth on Otto's head would be out of the picture.
+fn share_out(load: [Thing]) -> Shares {
+  var shares = Shares {}
+  for position, thing in load {
+    match position {
+      0 | 3 | 5 => shares.otto.push(thing)
+      2 => shares.pip.push(thing)
+      else => shares.marge.push(thing)
+    }
+  }
+
+  shares
 }

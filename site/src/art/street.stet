@@ -44,12 +44,15 @@ pub view Building(place: Place) {
   <path class={@look.trim} d="M-88 -62l6-18h38l6 18zM38 -62l6-18h38l6 18z"/>
 }
 
-view Street(place: Place, time: Int, children: view()) {
+view Street(place: Place, time: Int, carried: List<Thing> = [], children: view()) {
+  live names = carried.map(thing => thing.label.lower_ascii()).join(", ")
+  live burden = if carried.is_empty() { "" } else { ", with the crew carrying: {@names}" }
+
   <svg
     class="art street"
     viewBox="0 0 800 360"
     role="img"
-    aria-label="{place.label} at {clock(time)}"
+    aria-label="{place.label} at {clock(time)}{@burden}"
   >
     <path class="sky bare" d="M0 0h800v360H0z"/>
     <path
@@ -79,11 +82,13 @@ view StreetClock(time: Int) {
 }
 
 // A draft can still be dropped, so it mustn't show a lack.
-pub view StopScene(stop: Stop, is_draft: Bool) {
+pub view StopScene(stop: Stop, is_draft: Bool, carried: List<Thing> = []) {
   live moods = moods_at(stop.activity)
 
-  <Street place={stop.place} time={stop.start}>
-    <g transform="translate(150 334) scale(1.35)"><Crew mood={@moods.0} x={0}/></g>
+  <Street place={stop.place} time={stop.start} carried={carried}>
+    <g transform="translate(150 334) scale(1.35)">
+      <Crew mood={@moods.0} x={0} wear={crates(carried)} load={carried}/>
+    </g>
     <Person who={host_of(stop)} mood={@moods.1} x={650} y={338} scale={1.4}/>
     match stop.activity {
       :errand(flashback) => {
@@ -101,6 +106,8 @@ pub view StopScene(stop: Stop, is_draft: Bool) {
     }
   </Street>
 }
+
+fn crates(things: [Thing]) -> Int { things.sum(thing => thing.bulk) }
 
 fn host_of(stop: Stop) -> Character {
   match stop.activity {
@@ -135,6 +142,6 @@ view Notes() {
 pub view YardScene(time: Int, cargo: List<Thing>, mood: Mood) {
   <Street place={:yard} time={time}>
     <g transform="translate(24 336)"><Truck cargo={cargo} mood={none}/></g>
-    <Crew mood={mood} x={630} y={342}/>
+    <Crew mood={mood} x={630} y={342} wear={crates(cargo)}/>
   </Street>
 }

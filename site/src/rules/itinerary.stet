@@ -184,6 +184,12 @@ pub fn cargo(day: Day) -> List<Thing> {
   packed
 }
 
+// What the crew has picked up before this time and has to carry, in the order that they got it.
+pub fn carried_at(day: Day, time: Int) -> List<Thing> {
+  earlier = day.memories.filter(memory => memory.start < time).sorted_by(memory => memory.start)
+  earlier.flat_map(memory => memory.flashback.load()).filter(thing => thing.bulk > 0)
+}
+
 pub data Walk { from: Place, to: Place, key start: Int, end: Int }
 
 // The crew arrives at each stop just in time, and goes straight home after the last.

@@ -17,6 +17,17 @@ test "the day is told in the order that it happened, and not as it was remembere
   expect cargo(day) == [:engine_lore, :planks, :goat, :magnet]
 }
 
+test "the crew carries what they got earlier by the clock, unless it fills no crate" {
+  day = day_with([(:parasol, at(14)), (:engine_lore, at(12)), (:magnet, at(10)), (:planks, at(9))])
+  expect stops(day).map(stop => carried_at(day, stop.start)) == [
+    [],
+    [:planks, :goat],
+    [:planks, :goat, :magnet],
+    [:planks, :goat, :magnet],
+    [:planks, :goat, :magnet, :parasol, :grandpa],
+  ]
+}
+
 // A plain model of the rules, which lives through the day in order and not by pairs of memories. It
 // reads the tables, but calls none of the code that it checks.
 fn plain_stops(memories: [Memory]) -> List<Stop> {

@@ -2,7 +2,7 @@
 import ../art/desert { Arrival, Campsite, Departure }
 import ../art/road_scene { RoadScene }
 import ../art/street { StopScene, YardScene }
-import ../rules/itinerary { cargo }
+import ../rules/itinerary { cargo, carried_at }
 import ../rules/town { clock, day_end, day_start }
 import ../rules/trip { Trip }
 import ../story/comic_lines
@@ -85,7 +85,7 @@ pub view YesterdayComic(trip: Trip) {
           ending={town_lines.twist(stop.activity)}
           footnote={comic_lines.payoff(stop, trip)}
         >
-          <StopScene stop={stop} is_draft={false}/>
+          <StopScene stop={stop} is_draft={false} carried={carried_at(trip.day, stop.start)}/>
         </Panel>
       }
       <Panel

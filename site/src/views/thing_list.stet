@@ -19,7 +19,7 @@ pub view FlashbackList(heading: Str, flashbacks: List<Flashback>, ...div) {
   }
 }
 
-// Takes up the room of `fullest`, which is never seen, so that nothing moves as the children change.
+// Takes up the room of `fullest`, which isn't seen, so nothing moves as the children change.
 pub view Steady(fullest: view(), children: view()) {
   <div class="steady">
     <div>children()</div>
