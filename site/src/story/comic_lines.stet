@@ -7,6 +7,15 @@ import ../rules/trip { Episode, Trip }
 import ./road_lines
 import ./town_lines
 
+// A permit or a lesson fills no crate, and so leaves the truck looking empty.
+pub fn send_off(day: Day) -> Literal {
+  if day.room_left() == capacity {
+    "People asked what we were going to fetch."
+  } else {
+    "People laughed at how we had packed."
+  }
+}
+
 // Where yesterday explains an episode, or else why it doesn't.
 pub fn source(episode: Episode, day: Day) -> Text {
   thing = episode.answer.thing() else return road_lines.confession(episode.trouble, day)

@@ -21,7 +21,7 @@ pub view CrossingComic(trip: Trip) {
       <Panel
         caption="We left at dawn, with a lighthouse bulb that was due at the sea by dark."
         crew="Have we got everything?"
-        ending="People laughed at how we had packed."
+        ending={comic_lines.send_off(trip.day)}
       >
         <Departure cargo={@load}/>
       </Panel>

@@ -35,3 +35,16 @@ test "the tallest load stays inside its panel, at a favor's stop too" {
   load = tab.bounding_boxes(css("{stop_panel(8)} .carried [data-thing]"))
   expect load.size == 8 and load.all(box => box.y >= picture.y and box.x >= picture.x)
 }
+
+test "people only laugh at the packing if there's something on the truck" {
+  (code, line) = each(
+    ("1-hard_way-hard_way-give_up", "People asked what we were going to fetch."),
+    (
+      "1-camel_talk.780-hard_way-camel_talk-hard_way-give_up",
+      "People asked what we were going to fetch.",
+    ),
+    ("1-baguette.540-hard_way-hard_way-give_up", "People laughed at how we had packed."),
+  )
+  tab = open_tab("/?comic={code}")
+  expect tab.texts(css("#crossing .panel:first-child .ending")) == ["{line}"]
+}
