@@ -186,8 +186,23 @@ pub fn cargo(day: Day) -> List<Thing> {
 
 // What the crew has picked up before this time and has to carry, in the order that they got it.
 pub fn carried_at(day: Day, time: Int) -> List<Thing> {
+  claim every thing: Thing {
+    result.has(thing)
+      == (thing.bulk > 0
+        and any memory in day.memories { memory.start < time and memory.flashback.brings(thing) })
+  }
+
   earlier = day.memories.filter(memory => memory.start < time).sorted_by(memory => memory.start)
-  earlier.flat_map(memory => memory.flashback.load()).filter(thing => thing.bulk > 0)
+  prove every memory: Memory {
+    earlier.has(memory) == (day.memories.has(memory) and memory.start < time)
+  }
+
+  picked_up = earlier.flat_map(memory => memory.flashback.load())
+  prove every thing: Thing {
+    picked_up.has(thing) == any memory in earlier { memory.flashback.brings(thing) }
+  }
+
+  picked_up.filter(thing => thing.bulk > 0)
 }
 
 pub data Walk { from: Place, to: Place, key start: Int, end: Int }

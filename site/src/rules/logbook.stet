@@ -61,11 +61,11 @@ pub proof fn replay_carries_on(log: Logbook, move: Move, was: Trip, now: Trip) {
   }
 }
 
-// The rest of this file is for the claims above. `started` and `moved` return optionals because a
+// The rest of this file is for claims. `started` and `moved` return optionals because a
 // recursive spec can't take it for granted that code returns.
 fn started(road: RoadNumber) -> Trip? { Trip(roads.road(road)) }
 
-fn moved(take trip: Trip, move: Move) -> Trip? {
+pub fn moved(take trip: Trip, move: Move) -> Trip? {
   claim if result is some(next) { next.day.builds_on(old trip.day) }
 
   match move {

@@ -1,6 +1,8 @@
 // What the crew can count on at the next few troubles. Looking ahead only reads a trip, so it's no
 // part of the story.
+import ./day
 import ./flashbacks { Flashback }
+import ./logbook { moved }
 import ./things { Thing }
 import ./trip { Trip, offers_on }
 import ./troubles { Trouble }
@@ -18,17 +20,32 @@ fn in_sight(trip: Trip) -> (Int, Int) {
 }
 
 pub fn outlook(trip: Trip) -> List<Prospect> {
+  spec coming = if trip.phase is :facing(_) { trip.ahead[1..] } else { trip.ahead[..] }
+  claim result.map(it => it.trouble) == coming[..min(3, coming.size)]
+  claim every i in 0..result.size {
+    describes(result[i], trip, trip.ahead.size - coming.size + i)
+  }
+
   (first, end) = in_sight(trip)
   List.filled_by(end - first, i => prospect(trip, first + i))
 }
 
 fn prospect(trip: Trip, position: Int) -> Prospect {
+  claim describes(result, trip, position)
+
   trouble = trip.ahead[position]
 
   // By then, this trouble and each one before it will have called for its obvious thing.
-  var day = copy trip.day
-  day.show_lacks(trip.ahead[..position + 1].filter_map(met => met.obvious))
-  Prospect { trouble, with_us: trip.at_hand(trouble), could_remember: offers_on(day, trouble) }
+  var by_then = copy trip.day
+  by_then.show_lacks(trip.ahead[..position + 1].filter_map(met => met.obvious))
+  prove every thing: Thing { by_then.lacks.has(thing) == will_lack(trip, position, thing) }
+  prove every flashback: Flashback {
+    by_then.starts(flashback).is_empty() != will_fit(trip, position, flashback)
+  } by {
+    day.lacks_rule_out_just_their_things(trip.day, by_then, flashback)
+  }
+
+  Prospect { trouble, with_us: trip.at_hand(trouble), could_remember: offers_on(by_then, trouble) }
 }
 
 // A thing has one free use, however many troubles it's listed under.
@@ -38,5 +55,86 @@ pub fn is_wanted_twice(prospects: [Prospect], thing: Thing) -> Bool {
 
 // The troubles up ahead that any of these things suits.
 pub fn suited_by(prospects: [Prospect], things: [Thing]) -> List<Trouble> {
+  claim every trouble: Trouble {
+    result.has(trouble)
+      == ((any it in prospects { it.trouble == trouble })
+        and any thing in things { trouble.yields_to(thing) })
+  }
+
   prospects.map(it => it.trouble).filter(trouble => things.any(thing => trouble.yields_to(thing)))
+}
+
+// The rest of this file is for the claims.
+spec fn will_lack(trip: Trip, position: Int, thing: Thing) -> Bool {
+  trip.day.lacks.has(thing)
+    or (not trip.day.has_packed(thing) and any i in 0..=position { trip.ahead[i].obvious == thing })
+}
+
+spec fn will_fit(trip: Trip, position: Int, flashback: Flashback) -> Bool {
+  not trip.day.starts(flashback).is_empty() and every thing: Thing {
+    not (flashback.brings(thing) and will_lack(trip, position, thing))
+  }
+}
+
+spec fn describes(listed: Prospect, trip: Trip, position: Int) -> Bool {
+  listed.trouble == trip.ahead[position]
+    and (every thing: Thing {
+      listed.with_us.has(thing) == (listed.trouble.yields_to(thing) and trip.can_unpack(thing))
+    })
+    and every flashback: Flashback {
+      listed.could_remember.has(flashback)
+        == (listed.trouble.yields_to(flashback.thing) and will_fit(trip, position, flashback))
+    }
+}
+
+// The trip at the next trouble that it meets after unpacking these things, one for each trouble, or
+// none if that isn't allowed.
+spec fn coasted(trip: Trip, used: [Thing]) -> Trip? {
+  last = used.last() else return moved(trip, :drive_on)
+  facing = try coasted(trip, used[..used.size - 1])
+  moved(try moved(facing, :answer(:unpack(last))), :drive_on)
+}
+
+// The outlook tells the truth. However the crew gets to a listed trouble by free uses alone, it
+// offers just the listed flashbacks, and they have just the listed things, less any that they used.
+pub proof fn comes_true(trip: Trip, index: Int, used: [Thing], there: Trip) {
+  require not trip.is_over() and 0 <= index < outlook(trip).size
+  require used.size == index + (if trip.phase is :facing(_) { 1 } else { 0 })
+  require coasted(trip, used) == there
+
+  spec listed = outlook(trip)[index]
+  claim there.phase == :facing(listed.trouble)
+  claim every flashback: Flashback {
+    there.offers(listed.trouble).has(flashback) == listed.could_remember.has(flashback)
+  }
+
+  claim every thing: Thing {
+    there.at_hand(listed.trouble).has(thing) == (listed.with_us.has(thing) and not used.has(thing))
+  }
+
+  coasting_only_meets_troubles(trip, used, there)
+  prove describes(listed, trip, used.size)
+  prove every flashback: Flashback {
+    there.day.starts(flashback).is_empty() != will_fit(trip, used.size, flashback)
+  } by {
+    day.lacks_rule_out_just_their_things(trip.day, there.day, flashback)
+  }
+}
+
+proof fn coasting_only_meets_troubles(trip: Trip, used: [Thing], there: Trip) {
+  require not trip.is_over() and used.size < trip.ahead.size
+  require coasted(trip, used) == there
+  claim there.ahead == trip.ahead[used.size..] and there.phase == :facing(trip.ahead[used.size])
+  claim there.day.memories == trip.day.memories
+  claim every thing: Thing {
+    there.used_up.has(thing) == (trip.used_up.has(thing) or used.has(thing))
+  }
+
+  claim every thing: Thing {
+    there.day.lacks.has(thing) == will_lack(trip, used.size, thing)
+  }
+
+  if used.size > 0 and coasted(trip, used[..used.size - 1]) is some(before) {
+    coasting_only_meets_troubles(trip, used[..used.size - 1], before)
+  }
 }

@@ -112,6 +112,11 @@ pub fn Trip.offers(self, trouble: Trouble) -> List<Flashback> {
 }
 
 pub fn offers_on(day: Day, trouble: Trouble) -> List<Flashback> {
+  claim every flashback: Flashback {
+    result.has(flashback)
+      == (trouble.yields_to(flashback.thing) and not day.starts(flashback).is_empty())
+  }
+
   Flashback.all.filter(
     flashback => trouble.yields_to(flashback.thing) and day.objection(flashback) is none
   )
