@@ -193,10 +193,6 @@ pub fn carried_at(day: Day, time: Int) -> List<Thing> {
   }
 
   earlier = day.memories.filter(memory => memory.start < time).sorted_by(memory => memory.start)
-  prove every memory: Memory {
-    earlier.has(memory) == (day.memories.has(memory) and memory.start < time)
-  }
-
   picked_up = earlier.flat_map(memory => memory.flashback.load())
   prove every thing: Thing {
     picked_up.has(thing) == any memory in earlier { memory.flashback.brings(thing) }

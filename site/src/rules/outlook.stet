@@ -112,6 +112,7 @@ pub proof fn comes_true(trip: Trip, index: Int, used: [Thing], there: Trip) {
     there.at_hand(listed.trouble).has(thing) == (listed.with_us.has(thing) and not used.has(thing))
   }
 
+  // Yesterday has only gained lacks on the way, and they are the ones that were foreseen.
   coasting_only_meets_troubles(trip, used, there)
   prove describes(listed, trip, used.size)
   prove every flashback: Flashback {

@@ -63,6 +63,7 @@ pub proof fn shuts_out_just_what_it_says(was: Trip, memory: Memory, now: Trip, o
 
   prove is_true_of(option, was.day, memory.flashback)
 
+  // The trip ends up with the same memories and lacks as the day that was tried out.
   spec after = fixing(was.day, memory)
   prove now.day.memories == after.memories
   prove now.day.builds_on(after) and after.builds_on(now.day)
