@@ -87,3 +87,17 @@ test "the comic crosses out what a fixed flashback left us without" {
   tab = test_tabs.open_tab("/?comic={old_links()[0].code}")
   expect lacks_drawn(tab) == [:compass]
 }
+
+test "looking ahead saves nothing and tells of no lack, whichever flashback is timed" {
+  flashback = each(Flashback.all)
+  tab = resume(save_that_offers(flashback))
+  (before, save) = (tab.screen(), saved_in(tab))
+  for step in [town_lines.title(:errand(flashback)), "Leave the most room", "No, wait"] {
+    tab.click(step)
+    expect lacks_told(words_in(tab, ".up-ahead, .shut-out, .later-uses")).is_empty()
+    expect_only_binding_lacks(tab)
+    expect saved_in(tab) == save and tab.stored_keys(:local) == ["logbook"]
+  }
+
+  expect tab.screen() == before
+}
