@@ -2,7 +2,7 @@
 
 Get a truck across the desert by deciding, afterward, what you packed.
 
-Whenever something stops the truck, pick a flashback to the day before, and slide it to a time when it could have happened. Each one comes with a catch: a goat, a favor owed, a ban, something that you now can't have, or somebody in pursuit. The trip ends with two comics, the crossing and the day that made it possible, which you can print or send as a link. There are 40 roads, and the browser saves your place.
+Whenever something stops the truck, pick a flashback to the day before, and slide it to a time when it could have happened. Each one comes with a catch: a goat, a favor owed, a ban, something that you now can't have, or somebody in pursuit. Before you choose, you can see what would help with the next three troubles, and what a flashback would shut out. The trip ends with two comics, the crossing and the day that made it possible, which you can print or send as a link. There are 40 roads, and the browser saves your place.
 
 It's a web page of HTML and SVG, written in Stet. Stet's pages are experimental, and this one has only been tried in Chromium.
 
@@ -59,6 +59,7 @@ These hold for every trip, including one that's read from a save or a link. They
 - Nothing that's recorded as a lack is ever packed.
 - Any quarter hour at which the crew could have fitted a flashback in is offered, unless a ban, a lack, something that's packed, or the coins or crates rule it out.
 - If a flashback is ruled out, the reason is true.
+- What the crew carries at any time is just what fills a crate and came from an errand that began earlier.
 
 **The crossing** (trip)
 
@@ -69,6 +70,14 @@ These hold for every trip, including one that's read from a save or a link. They
 - A packed thing can always have its free use on a trouble that it suits, and never gets a second.
 - The hard way is allowed just when nothing at hand helps and it has been taken less than twice. After the second time, giving up takes its place. So every trouble has some answer.
 - A pursuer catches up as the rules say. The truck only reaches the sea once every trouble is answered, and then earns three stars, less one for each hard way.
+
+**Looking ahead** (outlook, timing)
+
+- The outlook lists the next three troubles after any that's being faced, or as many as are left.
+- It tells the truth. However the crew gets to a listed trouble by free uses alone, it offers just the listed flashbacks, and they have just the listed things at hand, less any that they used on the way.
+- The troubles that are named for some things are just those in the outlook that one of them suits.
+- Once a flashback is fixed, the others that have stopped fitting are just those that were listed for its time. Every offered time has such a list, and "Whenever it was" has just those that are on all of them.
+- The time with the most room is an offered one that shuts out the fewest, with ties as the rules say. The time left that settles a tie is only tested.
 
 **Moves and saves** (logbook)
 
@@ -81,7 +90,7 @@ The compiler also checks, by the claims in app.stet, that no handler saves anyth
 
 - They take the tables of places, things, flashbacks, troubles and roads as given, and so too the lengths of the walks.
 - They're about recorded lacks, and say nothing of words or pictures.
-- They end at the logbook that's to be saved. They don't cover the bodies of game.stet's functions, which button makes which move, or the text of a save or a link.
+- They end at the logbook that's to be saved. They don't cover the bodies of game.stet's functions, which button makes which move, which trip or things a view passes to the rules, or the text of a save or a link.
 - They're about calls that return, and don't rule out a panic. Two lines of the story check at run time that an episode's thing was packed and suits its trouble, though the claims on `Trip` already say so.
 
 ## What's only tested
@@ -90,19 +99,22 @@ The compiler also checks, by the claims in app.stet, that no handler saves anyth
 - That every road can be crossed with three stars, by a search of all 40, and that random trips come to an end.
 - That the words tell of just the lacks that are recorded, panel by panel on 80 trips and on the page for one. No line of a flashback or a trouble names a thing that might or might not be packed. These tests, in story/continuity.tests, know things by their names, and a lack only in the form "no rope".
 - That the page lists just the recorded lacks as shown, and crosses out no others, as each flashback is picked, dropped and fixed.
+- That the outlook follows a draft and goes back when it's dropped, and which things are marked as good for only one.
+- That looking ahead saves nothing and tells of no lack, as each flashback is timed and dropped.
+- That the day bar and the buttons hold still during a slide, for two flashbacks at four widths.
 - That all 40 roads and every term are as they were published, that 80 old links read back with the same stars, and that an old save opens.
-- What the page shows, including the gauges, the diary, the map, the day bar and the comics, and that no bubble covers a caption.
+- What the page shows, including the gauges, the diary, the map, the day bar, the lists for looking ahead and the comics, and that no bubble covers a caption.
 - Choosing a time by mouse and by touch, where a scroll leaves it alone.
 - That no control erases a trip or its comics without a warning.
 - Saving and links, play with the storage full, and play from two tabs, even if one has missed the other's moves.
 
-Three things were only checked by eye: the drawings, whether a line hints at a lack in other words, and the layout for printing, in Chromium's PDFs on A4 and Letter.
+Three things were only checked by eye: the drawings, whether a line hints at a lack in other words, and the layout for printing, in Chromium's PDFs on A4 and Letter. Sliding was timed by hand, at under 10 ms a step. The page has labels and live regions for a screen reader, but hasn't been tried with one.
 
 ## The code
 
 | In site/src | |
 |-|-|
-| rules/ | The town, the flashbacks, the day and the trip, with no vars or views |
+| rules/ | The town, the flashbacks, the day, the trip and the outlook, with no vars or views |
 | story/ | The words |
 | art/ | The drawings |
 | views/ | The screens, whose styles are in site/styles |
@@ -110,4 +122,4 @@ Three things were only checked by eye: the drawings, whether a line hints at a l
 
 A save or a link holds only a road's number and the player's choices, and is played again to be read. So a change to the roads or to a flashback's terms can cut an old save short, or make an old link unreadable. rules/published/ records the roads, the terms and some links, so that such a change fails a test.
 
-The page uses Stet's look, dialogs, toasts and icons. It leaves three parts that might have fitted. The diary is a short numbered list with nothing to sort, so it isn't an extra/data_table. A flashback is dragged to a time and not into an order, so extra/sortable doesn't suit. The comics aren't in widgets/tabs, since they're read and printed together.
+The page uses Stet's look, dialogs, toasts and icons. It leaves four parts that might have fitted. The diary is a short numbered list with nothing to sort, so it isn't an extra/data_table. A flashback is dragged to a time and not into an order, so extra/sortable doesn't suit. The comics aren't in widgets/tabs, since they're read and printed together. The small pictures have their names beside them in place of widgets/tooltips, which need a resting pointer or a tab stop for each.
