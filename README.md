@@ -11,6 +11,11 @@ It's a web page of HTML and SVG, written in Stet. Stet's pages are experimental,
     stet prove          # proves the claims
     stet release        # writes the site to site/dist, to be served at the top of a site
 
+## Questions for the owner
+
+- Should a crew that has spent all 14 coins still get lunch? It gets none, since the brief says that money never exceeds its limit. Lunch on the house would need a caption of its own.
+- Should a crew that's been banned from the café still get lunch? It only does if lunch fits before the dominoes, since a ban lasts for the rest of the day.
+
 ## The rules
 
 - Yesterday runs from 8:00 to 20:00, and begins and ends at the truck yard. The crew stays together, and takes 15 minutes to walk a block.
@@ -39,6 +44,15 @@ It's a web page of HTML and SVG, written in Stet. Stet's pages are experimental,
 
 - At each stop in "The Day Before", the crew carries all that they picked up earlier by the clock, apart from what fills no crate. The more crates that fills, the more worn they look.
 - A truck with no crate filled sets out to a line of its own, even if the crew has a permit or has learned something.
+
+### Lunch
+
+- In "The Day Before", the crew stops at the café for 30 minutes and 1 coin. Lunch starts at the earliest quarter hour from 12:00 at which it fits around the errands and favors, with the walks there and onward, and is over by closing time. It moves none of them, and fills no crate.
+- There's no lunch if no time fits, if they had lunch with the mechanic's aunt, or if they never left the yard. Borrowing her parasol isn't lunch.
+- Lunch keeps to the budget and the bans. So there's none if the errands took all 14 coins, and none after a ban from the café.
+- Its last line is about the goat, the penguin or Grandpa, whichever joined last before lunch by the clock.
+- The comic's day bar shows lunch and its walks, and the last panel counts the walks and the coin.
+- Lunch is no part of play. It's worked out from the finished trip and never saved, so old links get theirs too.
 
 ## Limits
 
