@@ -23,7 +23,7 @@ pub view TownMap(day: Day) {
   >
     <path class="streets" d="M0 58h360M0 120h360M0 182h360M18 0v198M132 0v198M246 0v198"/>
     for place in Place.all { <Block place={place}/> }
-    <path class="footsteps" d={itinerary.walks(day).map(along_streets).join("")}/>
+    <path class="footsteps" d={itinerary.walks(@stops).map(along_streets).join("")}/>
     for place in Place.all {
       numbers =
         List.filled_by(@stops.size, i => i + 1).filter(number => @stops[number - 1].place == place)

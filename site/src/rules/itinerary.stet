@@ -204,9 +204,9 @@ pub fn carried_at(day: Day, time: Int) -> List<Thing> {
 pub data Walk { from: Place, to: Place, key start: Int, end: Int }
 
 // The crew arrives at each stop just in time, and goes straight home after the last.
-pub fn walks(day: Day) -> List<Walk> {
+pub fn walks(route: [Stop]) -> List<Walk> {
   var found = List<Walk>(), place = Place.yard, free_at = day_start
-  for stop in stops(day) {
+  for stop in route {
     start = stop.start - walk(place, stop.place)
     found.push(Walk { from: place, to: stop.place, start, end: stop.start })
     place = stop.place
@@ -217,8 +217,9 @@ pub fn walks(day: Day) -> List<Walk> {
   found.filter(leg => leg.from != leg.to)
 }
 
-pub fn minutes_walked(day: Day) -> Int { walks(day).sum(leg => leg.end - leg.start) }
+pub fn minutes_walked(route: [Stop]) -> Int { walks(route).sum(leg => leg.end - leg.start) }
 
 pub fn minutes_free(day: Day) -> Int {
-  day_end - day_start - minutes_walked(day) - stops(day).sum(stop => stop.end - stop.start)
+  route = stops(day)
+  day_end - day_start - minutes_walked(route) - route.sum(stop => stop.end - stop.start)
 }

@@ -4,16 +4,18 @@ import ./memory { Memory, Time }
 import ./town { at, clock }
 
 test "an empty day is all free" {
-  expect stops(Day()).is_empty() and walks(Day()).is_empty() and minutes_free(Day()) == 12 * 60
+  expect stops(Day()).is_empty()
+    and walks(stops(Day())).is_empty()
+    and minutes_free(Day()) == 12 * 60
 }
 
 test "the day is told in the order that it happened, and not as it was remembered" {
   day = day_with([(:engine_lore, at(12)), (:planks, at(9)), (:magnet, at(10))])
   expect stops(day).map(stop => "{clock(stop.start)} {stop.place.name}")
     == ["9:00 scrapyard", "10:00 scrapyard", "12:00 aunts", "16:30 theater"]
-  expect walks(day).map(leg => "{clock(leg.start)}-{clock(leg.end)} {leg.to.name}")
+  expect walks(stops(day)).map(leg => "{clock(leg.start)}-{clock(leg.end)} {leg.to.name}")
     == ["8:45-9:00 scrapyard", "11:45-12:00 aunts", "16:15-16:30 theater", "17:30-18:15 yard"]
-  expect minutes_walked(day) == 90 and minutes_free(day) == 345
+  expect minutes_walked(stops(day)) == 90 and minutes_free(day) == 345
   expect cargo(day) == [:engine_lore, :planks, :goat, :magnet]
 }
 
@@ -128,9 +130,9 @@ fn expect_minutes_to_add_up(day: Day) {
     walking += plain_walk(place, stop.place)
     busy += stop.end - stop.start
     place = stop.place
-    expect walks(day).all(leg => leg.end <= stop.start or stop.end <= leg.start)
+    expect walks(stops(day)).all(leg => leg.end <= stop.start or stop.end <= leg.start)
   }
 
   walking += plain_walk(place, :yard)
-  expect minutes_walked(day) == walking and minutes_free(day) == 12 * 60 - walking - busy
+  expect minutes_walked(stops(day)) == walking and minutes_free(day) == 12 * 60 - walking - busy
 }

@@ -37,7 +37,8 @@ pub fn evening(day: Day) -> Text {
   if day.memories.is_empty() { return "We had not left the yard." }
   coins = (budget - day.coins_left()).with_noun("coin", "coins")
   crates = (capacity - day.room_left()).with_noun("crate", "crates")
-  "We had walked for {span(itinerary.minutes_walked(day))}, spent {coins} and filled {crates}."
+  walking = span(itinerary.minutes_walked(itinerary.stops(day)))
+  "We had walked for {walking}, spent {coins} and filled {crates}."
 }
 
 pub table verdict(stars: Int) -> Literal {

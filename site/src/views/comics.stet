@@ -67,7 +67,7 @@ pub view CrossingComic(trip: Trip) {
 pub view YesterdayComic(trip: Trip) {
   <section class="comic" id="day-before">
     <h2>"The Day Before"</h2>
-    <DayBar day={trip.day}/>
+    <DayBar stops={itinerary.stops(trip.day)}/>
     <div class="strip">
       <Panel
         class="flashback"

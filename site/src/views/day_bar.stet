@@ -1,17 +1,16 @@
 // Yesterday from left to right, with each stop and walk to scale.
 import icons { Icon }
 import ../art/props { Badge }
-import ../rules/day { Day }
 import ../rules/itinerary
-import ../rules/memory { Memory }
+import ../rules/memory { Memory, Stop }
 import ../rules/town { clock, day_end, day_start }
 
 // `draft` is a memory of the day that isn't fixed yet. Children are drawn behind the stops.
-pub view DayBar(day: Day, draft: Memory? = none, children: view() = view() {}, ...div) {
+pub view DayBar(stops: List<Stop>, draft: Memory? = none, children: view() = view() {}, ...div) {
   <div class="day-bar" aria-hidden="true" ...>
     children()
-    for leg in itinerary.walks(day) { <Stretch class="walk" start={leg.start} end={leg.end}/> }
-    for stop in itinerary.stops(day) {
+    for leg in itinerary.walks(stops) { <Stretch class="walk" start={leg.start} end={leg.end}/> }
+    for stop in stops {
       <Stretch
         class="visit"
         class.draft={draft is some(memory) and memory.stops().has(stop)}

@@ -2,6 +2,7 @@
 import icons { Icon }
 import ../art/street { StopScene }
 import ../game
+import ../rules/itinerary
 import ../rules/memory { Memory, Time }
 import ../rules/timing { Losses, Timing, losses, roomiest, timings }
 import ../rules/town { clock }
@@ -78,7 +79,7 @@ view DraggableDay(draft: Memory, starts: List<Time>) {
   }
 
   <DayBar
-    day={game.shown.day}
+    stops={itinerary.stops(game.shown.day)}
     draft={draft}
     on.pointerdown={
       if event.button != 0 or @dragged_from is not none { return }
