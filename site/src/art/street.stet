@@ -103,6 +103,7 @@ pub view StopScene(stop: Stop, is_draft: Bool, carried: List<Thing> = []) {
         }
       }
       :favor(_) => <Notes/>
+      :lunch(_) => {}
     }
   </Street>
 }

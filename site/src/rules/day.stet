@@ -115,7 +115,7 @@ pub proof fn lacks_rule_out_just_their_things(earlier: Day, later: Day, flashbac
   }
 }
 
-fn quarter_hours() -> List<Time> {
+pub fn quarter_hours() -> List<Time> {
   claim every time: Time {
     if time % time_step == 0 { result.has(time) }
   }

@@ -32,7 +32,7 @@ test "the crew carries what they got earlier by the clock, unless it fills no cr
 
 // A plain model of the rules, which lives through the day in order and not by pairs of memories. It
 // reads the tables, but calls none of the code that it checks.
-fn plain_stops(memories: [Memory]) -> List<Stop> {
+pub fn plain_stops(memories: [Memory]) -> List<Stop> {
   var all = List<Stop>()
   for Memory { flashback, start } in memories {
     end = start + flashback.minutes
@@ -46,22 +46,23 @@ fn plain_stops(memories: [Memory]) -> List<Stop> {
   all.sorted_by(stop => stop.start)
 }
 
-fn plain_walk(from: Place, to: Place) -> Int {
+pub fn plain_walk(from: Place, to: Place) -> Int {
   across = max(from.column, to.column) - min(from.column, to.column)
   down = max(from.row, to.row) - min(from.row, to.row)
   15 * across + 15 * down
 }
 
-fn can_be_lived(memories: [Memory], take missing: List<Thing>) -> Bool {
+pub fn can_be_lived(route: [Stop], take missing: List<Thing>) -> Bool {
   var now = at(8), place = Place.yard, coins = 14, room = 9
   var banned = List<Place>(), packed = List<Thing>(), owed = List<Text>()
-  for stop in plain_stops(memories) {
+  for stop in route {
     if now + plain_walk(place, stop.place) > stop.start or banned.has(stop.place) { return false }
     if stop.start < stop.place.opens or stop.end > stop.place.closes { return false }
     now = stop.end
     place = stop.place
     match stop.activity {
       :favor(favor) => if not owed.has(favor.name) { return false }
+      :lunch(_) => coins -= 1
       :errand(flashback) => {
         if packed.has(flashback.thing) { return false }
         packed.push(flashback.thing)
@@ -118,7 +119,7 @@ fn expect_livable_starts(day: Day, shown_missing: [Thing], flashback: Flashback)
   var livable = List<Time>()
   for start in at(8)..=at(20) by 15 {
     memories = day.memories + [Memory { flashback, start }]
-    if can_be_lived(memories, shown_missing) { livable.push(start) }
+    if can_be_lived(plain_stops(memories), shown_missing) { livable.push(start) }
   }
 
   expect day.starts(flashback) == livable

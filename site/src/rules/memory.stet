@@ -1,5 +1,6 @@
 // A memory is a flashback that has been given its time of day.
 import ./flashbacks { Favor, Flashback }
+import ./things { Thing }
 import ./town { Place, day_end, day_start, walk }
 
 pub type Time = Int where day_start <= it <= day_end
@@ -10,17 +11,19 @@ pub const time_step = 15
 
 pub data Memory { flashback: Flashback, start: Time }
 
-pub type Activity = errand(Flashback) | favor(Favor)
+// Lunch is only in the finished comic. Its guest is whoever has most recently tagged along.
+pub type Activity = errand(Flashback) | favor(Favor) | lunch(guest: Thing?)
 
 // A stretch of the day that the crew spent in one place.
 pub data Stop { activity: Activity, place: Place, key start: Int, end: Int }
 
-// A stop is where its flashback or its favor says, and lasts just that long.
+// A stop is where its activity says, and lasts just that long.
 pub spec fn Stop.keeps_its_terms(self) -> Bool {
   match @activity {
     :errand(flashback) => @place == flashback.place and @end - @start == flashback.minutes
     :favor(favor) =>
       @place == favor.place and @start == favor.start and @end - @start == favor.minutes
+    :lunch(_) => @place == :cafe and @end - @start == 30
   }
 }
 
@@ -84,5 +87,9 @@ pub fn Memory.bans(self, other: Memory) -> Bool {
     else => false
   }
 
-  other.stops().any(stop => @flashback.complication == :ban(stop.place) and stop.start > @start)
+  other.stops().any(stop => @bans_from(stop))
+}
+
+pub fn Memory.bans_from(self, stop: Stop) -> Bool {
+  @flashback.complication == :ban(stop.place) and stop.start > @start
 }

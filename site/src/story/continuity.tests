@@ -43,7 +43,8 @@ expect things_named("A plank, two shovels and a nice tightrope.") == [:planks, :
 pub fn recorded_lacks(day: Day) -> List<Thing> { Thing.all.filter(thing => day.lacks.has(thing)) }
 
 fn scene(activity: Activity) -> Text {
-  "{town_lines.title(activity)}. {town_lines.narration(activity)} {town_lines.remark(activity)}"
+  remark = town_lines.remark(activity) else ""
+  "{town_lines.title(activity)}. {town_lines.narration(activity)} {remark}"
 }
 
 test "a flashback's twist and small print tell of just the lack that it records" {
@@ -68,6 +69,13 @@ test "a flashback's lines name nothing that it leaves open" {
   for thing in things_named(text) {
     expect flashback.brings(thing) or flashback.complication == :lack(thing)
   }
+}
+
+test "lunch's lines tell of no lack, and name nothing but its guest" {
+  guest: Thing? = each(none, some(Thing.goat), some(Thing.penguin), some(Thing.grandpa))
+  text = "{scene(:lunch(guest))} {town_lines.twist(:lunch(guest))}"
+  expect lacks_told(text).is_empty()
+  expect things_named(text) == Thing.all.filter(thing => thing == guest)
 }
 
 // A pursuer only comes if the crew has what it's after.

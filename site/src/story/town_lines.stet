@@ -28,6 +28,7 @@ pub table title(activity: Activity) -> Literal {
   :favor(:recital)      => "Sat through Zuzu's recital"
   :favor(:poetry)       => "Heard the mayor's poems"
   :favor(:play)         => "Played a hedge on stage"
+  :lunch(_)             => "Stopped for lunch"
 }
 
 pub table narration(activity: Activity) -> Literal {
@@ -53,10 +54,11 @@ pub table narration(activity: Activity) -> Literal {
   :favor(:recital)      => "Aunt Zuzu performed an entire opera on six car horns."
   :favor(:poetry)       => "The mayor read from his Odes to Parking."
   :favor(:play)         => "We went on in the second act, as a hedge."
+  :lunch(_)             => "We stopped for lunch. One coin, one sandwich, three bites."
 }
 
 // What's said by whoever the crew has come to see.
-pub table remark(activity: Activity) -> Literal {
+pub table remark(activity: Activity) -> Literal? {
   :errand(:planks)      => "And whatever's on them."
   :errand(:magnet)      => "Mind your fillings."
   :errand(:shovel)      => "Has anyone seen my…"
@@ -79,32 +81,37 @@ pub table remark(activity: Activity) -> Literal {
   :favor(:recital)      => "Encore? If you insist."
   :favor(:poetry)       => "Canto forty."
   :favor(:play)         => "Rustle! RUSTLE!"
+  :lunch(_)             => none
 }
 
 // A twist tells of a lack with "no" and the thing's name, which is what continuity.tests reads.
 pub table twist(activity: Activity) -> Literal {
-  :errand(:planks)      => "A goat was standing on them. She still is."
-  :errand(:magnet)      => "It bent every needle in town, so we left with no compass."
-  :errand(:shovel)      => "The mayor went to look for his bicycle."
-  :errand(:rope)        => "It had been holding up the market. We were asked not to come back."
-  :errand(:melons)      => "In return, we had to serenade the librarian for him."
-  :errand(:compass)     => "The café has banned us, and dominoes."
-  :errand(:cake)        => "The bees watched us go, and took down our number."
-  :errand(:baguette)    => "Pip turned around with it and leveled every cake in the shop. No cake for us."
-  :errand(:permit)      => "The last stamp depended on our coming to his poetry reading."
-  :errand(:fireworks)   => "It hit the icehouse. We left town with no ice."
-  :errand(:engine_lore) => "With our mouths full, we agreed to come to her recital."
-  :errand(:parasol)     => "Her grandpa was asleep in the deck chair. Nobody liked to wake him."
-  :errand(:camel_talk)  => "The verbs are mostly spitting. The library threw us out."
-  :errand(:atlas)       => "Propping up the ceiling took all the timber in town, which left no planks for us."
-  :errand(:costumes)    => "The deposit was an appearance in that night's play."
-  :errand(:tuba)        => "The library next door sent over a lifetime ban."
-  :errand(:gossip)      => "The best part was about Aunt Zuzu, who heard. Her door is closed to us."
-  :errand(:ice)         => "It had a sitting tenant."
-  :favor(:serenade)     => "That paid for the melons."
-  :favor(:recital)      => "There's no such thing as a cheap lunch."
-  :favor(:poetry)       => "We got our last stamp."
-  :favor(:play)         => "The critics found us dense but well rooted."
+  :errand(:planks)       => "A goat was standing on them. She still is."
+  :errand(:magnet)       => "It bent every needle in town, so we left with no compass."
+  :errand(:shovel)       => "The mayor went to look for his bicycle."
+  :errand(:rope)         => "It had been holding up the market. We were asked not to come back."
+  :errand(:melons)       => "In return, we had to serenade the librarian for him."
+  :errand(:compass)      => "The café has banned us, and dominoes."
+  :errand(:cake)         => "The bees watched us go, and took down our number."
+  :errand(:baguette)     => "Pip turned around with it and leveled every cake in the shop. No cake for us."
+  :errand(:permit)       => "The last stamp depended on our coming to his poetry reading."
+  :errand(:fireworks)    => "It hit the icehouse. We left town with no ice."
+  :errand(:engine_lore)  => "With our mouths full, we agreed to come to her recital."
+  :errand(:parasol)      => "Her grandpa was asleep in the deck chair. Nobody liked to wake him."
+  :errand(:camel_talk)   => "The verbs are mostly spitting. The library threw us out."
+  :errand(:atlas)        => "Propping up the ceiling took all the timber in town, which left no planks for us."
+  :errand(:costumes)     => "The deposit was an appearance in that night's play."
+  :errand(:tuba)         => "The library next door sent over a lifetime ban."
+  :errand(:gossip)       => "The best part was about Aunt Zuzu, who heard. Her door is closed to us."
+  :errand(:ice)          => "It had a sitting tenant."
+  :favor(:serenade)      => "That paid for the melons."
+  :favor(:recital)       => "There's no such thing as a cheap lunch."
+  :favor(:poetry)        => "We got our last stamp."
+  :favor(:play)          => "The critics found us dense but well rooted."
+  :lunch(some(:goat))    => "The goat had the menu."
+  :lunch(some(:penguin)) => "Somebody asked the penguin for the bill."
+  :lunch(some(:grandpa)) => "Grandpa woke up for the pickle."
+  :lunch(_)              => "Nobody mentioned the desert."
 }
 
 // The place's name in the middle of a sentence.
