@@ -1,6 +1,7 @@
 // The lines that tie the two comics together.
-import ../rules/day { Day, budget, capacity }
+import ../rules/day { Day, capacity }
 import ../rules/itinerary
+import ../rules/lunch { coins_spent_with_lunch, stops_with_lunch }
 import ../rules/memory { Stop }
 import ../rules/town { clock, span }
 import ../rules/trip { Episode, Trip }
@@ -26,6 +27,7 @@ pub fn source(episode: Episode, day: Day) -> Text {
 
 // The troubles that an errand turned out to be for.
 pub fn payoff(stop: Stop, trip: Trip) -> Text {
+  if stop.activity is :lunch(_) { return "" }
   :errand(flashback) = stop.activity else return "A favor returned."
   helped = trip.episodes.filter(
     episode => episode.answer.thing() is some(thing) and flashback.brings(thing)
@@ -35,9 +37,9 @@ pub fn payoff(stop: Stop, trip: Trip) -> Text {
 
 pub fn evening(day: Day) -> Text {
   if day.memories.is_empty() { return "We had not left the yard." }
-  coins = (budget - day.coins_left()).with_noun("coin", "coins")
+  coins = coins_spent_with_lunch(day).with_noun("coin", "coins")
   crates = (capacity - day.room_left()).with_noun("crate", "crates")
-  walking = span(itinerary.minutes_walked(itinerary.stops(day)))
+  walking = span(itinerary.minutes_walked(stops_with_lunch(day)))
   "We had walked for {walking}, spent {coins} and filled {crates}."
 }
 

@@ -3,6 +3,7 @@ import ../art/desert { Arrival, Campsite, Departure }
 import ../art/road_scene { RoadScene }
 import ../art/street { StopScene, YardScene }
 import ../rules/itinerary { cargo, carried_at }
+import ../rules/lunch { stops_with_lunch }
 import ../rules/town { clock, day_end, day_start }
 import ../rules/trip { Trip }
 import ../story/comic_lines
@@ -65,9 +66,11 @@ pub view CrossingComic(trip: Trip) {
 }
 
 pub view YesterdayComic(trip: Trip) {
+  live stops = stops_with_lunch(trip.day)
+
   <section class="comic" id="day-before">
     <h2>"The Day Before"</h2>
-    <DayBar stops={itinerary.stops(trip.day)}/>
+    <DayBar stops={@stops}/>
     <div class="strip">
       <Panel
         class="flashback"
@@ -77,7 +80,7 @@ pub view YesterdayComic(trip: Trip) {
       >
         <YardScene time={day_start} cargo={[]} mood={:glad}/>
       </Panel>
-      for stop in itinerary.stops(trip.day) {
+      for stop in @stops {
         <Panel
           class="flashback"
           caption="{clock(stop.start)}. {town_lines.narration(stop.activity)}"

@@ -17,10 +17,10 @@ pub view DayBar(stops: List<Stop>, draft: Memory? = none, children: view() = vie
         start={stop.start}
         end={stop.end}
       >
-        if stop.activity is :errand(flashback) {
-          <Badge thing={flashback.thing}/>
-        } else {
-          <Icon name={icons.handshake}/>
+        match stop.activity {
+          :errand(flashback) => <Badge thing={flashback.thing}/>
+          :favor(_) => <Icon name={icons.handshake}/>
+          :lunch(_) => <Icon class="lunch" name={icons.sandwich}/>
         }
       </Stretch>
     }

@@ -22,8 +22,8 @@ test "a trip ends with two comics that point to each other" {
 
   captions = tab.texts(css("#day-before .caption"))
   expect captions.map(caption => "{caption.cut('.').0}")
-    == ["8:00", "9:00", "10:00", "11:15", "12:30", "13:45", "17:30", "20:00"]
-  expect captions[7] == "20:00. We had walked for 2 h 30 min, spent 10 coins and filled 9 crates."
+    == ["8:00", "9:00", "10:00", "11:15", "12:30", "13:45", "16:30", "17:30", "20:00"]
+  expect captions[8] == "20:00. We had walked for 2 h 30 min, spent 11 coins and filled 9 crates."
   expect tab.texts(css("#day-before .panel:nth-child(2) small"))
     == ["Just in case of: soft sand, a seated camel, the gorge."]
 }
