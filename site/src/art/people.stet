@@ -112,6 +112,7 @@ pub view Person(
   scale: F64 = 1.0,
   wear: Int = 0,
   load: List<Thing> = [],
+  is_eating: Bool = false,
 ) {
   live sag = wear * 3 / 2
 
@@ -122,6 +123,11 @@ pub view Person(
     />
     <g class="torso" transform="translate(0 {@sag}) rotate({wear} 0 -28)">
       match mood {
+        // The other arm is drawn later, in front of the face.
+        _ if is_eating => <path
+          class="limb"
+          d={if load.is_empty() { "M-15 -68q-14 10-14 30" } else { "M-15 -68l-17-26 10-36" }}
+        />
         _ if not load.is_empty() => <path
           class="limb"
           d="M-15 -68l-17-26 10-36M15 -68l17-26-10-36"
@@ -133,12 +139,23 @@ pub view Person(
       <path class={who.coat} d="M-22 -26q0-56 22-56t22 56z"/>
       <path class="eyes" d="M0 -60v.1M0 -46v.1"/>
       <g transform="translate(0 -97)"><Head who={who} mood={mood}/><Sweat drops={wear / 3}/></g>
+      if is_eating { <Mouthful/> }
       <g class="carried" transform="translate(0 -138) rotate({-wear}) scale({0.68 / scale})">
         for i, thing in load key thing {
           <g transform="translate({i % 2 * 8} {-i * 47})"><Prop thing={thing}/></g>
         }
       </g>
     </g>
+  </g>
+}
+
+view Mouthful() {
+  <g class="mouthful">
+    <ellipse class="dark thin" cy="-85" rx="8" ry="6"/>
+    <path class="limb" d="M17 -62l15 4-9-18"/>
+    <path class="tan thin" d="M3 -88q12-10 26-5v7H3zM3 -82h26v6H7z"/>
+    <path class="green thin" d="M2 -87h30l-2 6H2z"/>
+    <path class="thin" d="M6 -68v.1M-3 -71v.1M12 -62v.1"/>
   </g>
 }
 
@@ -156,13 +173,46 @@ view Sweat(drops: Int) {
 const exhausting = 6
 
 // `wear` is how many crates they've had to carry, and `load` is what they haven't put down yet.
-pub view Crew(mood: Mood, x: Int, y: Int = 0, wear: Int = 0, load: List<Thing> = []) {
+pub view Crew(
+  mood: Mood,
+  x: Int,
+  y: Int = 0,
+  wear: Int = 0,
+  load: List<Thing> = [],
+  is_eating: Bool = false,
+) {
   live face = if wear >= exhausting { Mood.weary } else { mood }
   live shares = share_out(load)
 
-  <Person who={:otto} mood={@face} x={x - 58} y={y} scale={1.08} wear={wear} load={@shares.otto}/>
-  <Person who={:marge} mood={@face} x={x} y={y} wear={wear} load={@shares.marge}/>
-  <Person who={:pip} mood={@face} x={x + 52} y={y} scale={0.8} wear={wear} load={@shares.pip}/>
+  <Person
+    who={:otto}
+    mood={@face}
+    x={x - 58}
+    y={y}
+    scale={1.08}
+    wear={wear}
+    load={@shares.otto}
+    is_eating={is_eating}
+  />
+  <Person
+    who={:marge}
+    mood={@face}
+    x={x}
+    y={y}
+    wear={wear}
+    load={@shares.marge}
+    is_eating={is_eating}
+  />
+  <Person
+    who={:pip}
+    mood={@face}
+    x={x + 52}
+    y={y}
+    scale={0.8}
+    wear={wear}
+    load={@shares.pip}
+    is_eating={is_eating}
+  />
 }
 
 data Shares { otto: List<Thing> = [], marge: List<Thing> = [], pip: List<Thing> = [] }

@@ -87,7 +87,13 @@ pub view StopScene(stop: Stop, is_draft: Bool, carried: List<Thing> = []) {
 
   <Street place={stop.place} time={stop.start} carried={carried}>
     <g transform="translate(150 334) scale(1.35)">
-      <Crew mood={@moods.0} x={0} wear={crates(carried)} load={carried}/>
+      <Crew
+        mood={@moods.0}
+        x={0}
+        wear={crates(carried)}
+        load={carried}
+        is_eating={stop.activity is :lunch(_)}
+      />
     </g>
     <Person who={host_of(stop)} mood={@moods.1} x={650} y={338} scale={1.4}/>
     match stop.activity {
@@ -103,7 +109,7 @@ pub view StopScene(stop: Stop, is_draft: Bool, carried: List<Thing> = []) {
         }
       }
       :favor(_) => <Notes/>
-      :lunch(_) => {}
+      :lunch(_) => <LunchTable/>
     }
   </Street>
 }
@@ -123,6 +129,7 @@ expect host_of(memory.appointment(:play)) == :actor
 
 // How the crew and the host feel about it.
 fn moods_at(activity: Activity) -> (Mood, Mood) {
+  if activity is :lunch(_) { return (:glad, :glad) }
   :errand(flashback) = activity else return (:cross, :glad)
   match flashback.complication {
     :lack(_) | :ban(_) => (:worried, :cross)
@@ -138,6 +145,17 @@ view Notes() {
     class="dark drifting"
     d="M270 130V76l44-12v54a10 8 0 1 1-3-6V78l-38 10v42a11 8 0 1 1-3-6zM324 200v-44l18 10-15-2v36a11 8 0 1 1-3-6z"
   />
+}
+
+// All that's left on the plate is the pickle.
+view LunchTable() {
+  <g transform="translate(322 338)">
+    <path class="limb" d="M0 -44V0M-20 0h40"/>
+    <path class="red" d="M-44 -66h88l6 24q-10 8-20 0q-10 8-20 0q-10 8-20 0q-10 8-20 0q-10 8-20 0z"/>
+    <path class="white" d="M-32 -75h64l-10 9h-44z"/>
+    <path class="green" d="M-18 -76q-8-12 4-14q14 2 26-4q13 2 5 14q-14 7-35 4z"/>
+    <path class="thin" d="M-9 -83v.1M0 -82v.1M9 -86v.1"/>
+  </g>
 }
 
 pub view YardScene(time: Int, cargo: List<Thing>, mood: Mood) {

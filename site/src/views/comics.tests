@@ -63,6 +63,9 @@ fn expect_lunch(tab: BrowserTab, stop: Int, time: Str, last_line: Str) {
     == ["{time}. We stopped for lunch. One coin, one sandwich, three bites."]
   expect tab.texts(css("{stop_panel(stop)} .ending")) == ["{last_line}"]
   expect tab.count(css("#day-before .day-bar .lunch")) == 1
+
+  // All three are eating, in this panel and no other.
+  expect tab.count(css("{stop_panel(stop)} .mouthful")) == 3 and tab.count(css(".mouthful")) == 3
 }
 
 fn expect_no_lunch(tab: BrowserTab) {
