@@ -57,6 +57,7 @@
 
   .visit.draft { background: var(--caption); }
   .prop { width: min(100%, 2.2rem); }
+  .lunch { width: min(100%, 1.5rem); height: auto; }
 
   .tick { position: absolute; top: calc(100% + 4px); font-size: 0.75rem; translate: -50% 0; }
   .tick:first-of-type { translate: 0; }

@@ -102,6 +102,12 @@ test "the comic's day bar shows lunch and its walks" {
     == ["8:45-9:00", "10:45-11:00", "11:45-12:00", "14:30-15:00", "16:30-17:00", "19:00-19:45"]
 }
 
+test "the sandwich stays inside its half hour on a small phone's day bar" {
+  tab = open_tab("/?comic={noon_lunch}")
+  tab.resize(320, 700)
+  expect tab.bounding_box(css(".lunch")).width <= tab.bounding_box(css(".visit:has(.lunch)")).width
+}
+
 test "a trip has the same lunch on its own last page as from its link" {
   own = set_out()
   cross(own)
