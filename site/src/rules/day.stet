@@ -120,6 +120,8 @@ pub fn quarter_hours() -> List<Time> {
     if time % time_step == 0 { result.has(time) }
   }
 
+  claim every i in 0..result.size { result[i] == day_start + i * time_step }
+
   var times = List<Time>()
   for time in day_start..=day_end by time_step { times.push(time) }
   times

@@ -9,6 +9,7 @@ import ./town { Place, day_end, day_start, walk }
 pub fn stops(day: Day) -> List<Stop> {
   claim is_permutation(result, day.memories.flat_map(memory => memory.stops()))
   claim every stop in result { stop.keeps_its_terms() }
+  claim every stop in result { stop.activity is not :lunch(_) }
 
   // Every flashback is there, at the time that was fixed for it.
   claim every memory in day.memories {
@@ -108,7 +109,7 @@ pub proof fn holds_no_time_back(day: Day, memory: Memory, route: [Stop]) {
 }
 
 // From the yard to each stop in turn, while it's open, and back to the yard.
-spec fn is_round_trip(route: [Stop]) -> Bool {
+pub spec fn is_round_trip(route: [Stop]) -> Bool {
   every i in 0..route.size {
     stop = route[i]
     (from, free_at) = if i == 0 {
@@ -135,7 +136,7 @@ proof fn could_go_direct(route: [Stop], from: Int, to: Int) {
   }
 }
 
-spec fn incurs(stop: Stop, complication: Complication) -> Bool {
+pub spec fn incurs(stop: Stop, complication: Complication) -> Bool {
   stop.activity is :errand(flashback) and flashback.complication == complication
 }
 
