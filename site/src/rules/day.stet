@@ -105,6 +105,7 @@ pub proof fn lacks_rule_out_just_their_things(earlier: Day, later: Day, flashbac
     == (earlier.starts(flashback).is_empty()
       or any thing in later.lacks { flashback.brings(thing) })
 
+  // A time that fits either day fits the other, unless a new lack is in the way.
   if earlier.starts(flashback).first() is some(start) {
     prove later.fits(Memory { flashback, start })
       or any thing in later.lacks { flashback.brings(thing) }
