@@ -157,6 +157,20 @@ test "there's no lunch for a crew that ate with the aunt, or never left the yard
   expect last_caption(tab) == ["20:00. We had not left the yard."]
 }
 
+test "an old link's crew goes without if its 14 coins are spent, though 12:00 would fit" {
+  answers = "gossip.1020-cake.630-rope.525-rope-ice.765-hard_way-hard_way-ice-atlas.900-give_up"
+  tab = open_tab("/?comic=10-{answers}")
+  expect_no_lunch(tab)
+  expect last_caption(tab) == ["20:00. We had walked for 3 h, spent 14 coins and filled 7 crates."]
+}
+
+test "an old link's crew goes without once the café has banned it, though 16:45 would fit" {
+  answers = "compass.915-compass-planks.810-planks-cake.585-hard_way-rope.720-tuba.1065"
+  tab = open_tab("/?comic=36-{answers}-tuba-rope-goat-hard_way-cake")
+  expect panel_times(tab) == "8:00 9:45 12:00 13:30 15:15 17:45 20:00"
+  expect_no_lunch(tab)
+}
+
 test "there's no lunch while the trip is being played" {
   tab = set_out()
   remember(tab, "Borrowed some planks", "9:00–10:00")
