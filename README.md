@@ -93,6 +93,13 @@ These hold for every trip, including one that's read from a save or a link. They
 - Once a flashback is fixed, the others that have stopped fitting are just those that were listed for its time. Every offered time has such a list, and "Whenever it was" has just those that are on all of them.
 - The time with the most room is an offered one that shuts out the fewest, with ties as the rules say. The time left that settles a tie is only tested.
 
+**Lunch** (lunch, itinerary)
+
+- The comic's day has one lunch if the rules allow one at any time, and otherwise none. It's at the café, for 30 minutes, at the earliest such time.
+- With lunch left out, the comic's stops are just the errands and favors that were fixed, at the same times. The stops that play uses never include a lunch.
+- With lunch in, the crew still has time for every walk, and is only at a stop while its place is open. They never have lunch after being banned from the café.
+- The coins that the comic counts are those for the errands, and one for any lunch. They're still at most 14.
+
 **Moves and saves** (logbook)
 
 - A logbook is played up to its first answer that breaks a rule, and no further.
@@ -110,6 +117,8 @@ The compiler also checks, by the claims in app.stet, that no handler saves anyth
 ## What's only tested
 
 - The totals of free and walking time. These are compared with a plain model that shares only the tables, on generated days. The model checks the offered times too.
+- Whom lunch's last line is about, and the time walked with lunch. These are compared with a plain model too, on generated days and 80 old links.
+- That the page shows lunch only in the finished comic, and the same lunch on one's own last page as from its link.
 - That every road can be crossed with three stars, by a search of all 40, and that random trips come to an end.
 - That the words tell of just the lacks that are recorded, panel by panel on 80 trips and on the page for one. No line of a flashback or a trouble names a thing that might or might not be packed. These tests, in story/continuity.tests, know things by their names, and a lack only in the form "no rope".
 - That the page lists just the recorded lacks as shown, and crosses out no others, as each flashback is picked, dropped and fixed.
@@ -128,7 +137,7 @@ Three things were only checked by eye: the drawings, whether a line hints at a l
 
 | In site/src | |
 |-|-|
-| rules/ | The town, the flashbacks, the day, the trip and the outlook, with no vars or views |
+| rules/ | The town, the flashbacks, the day, the trip, the outlook and lunch, with no vars or views |
 | story/ | The words |
 | art/ | The drawings |
 | views/ | The screens, whose styles are in site/styles |
