@@ -62,7 +62,7 @@ It's a web page of HTML and SVG, written in Stet. Stet's pages are experimental,
 
 ## What's proved
 
-These hold for every trip, including one that's read from a save or a link. They're claims in site/src/rules, in the files named.
+These hold for every trip, including one that's read from a save or a link. They're about what the game works out. That the page shows it and saves it correctly is only tested. The claims are in site/src/rules, in the files named.
 
 **Yesterday** (memory, day, itinerary)
 
@@ -70,49 +70,51 @@ These hold for every trip, including one that's read from a save or a link. They
 - The crew is never in two places at once, is only at a stop while its place is open, and has time for every walk, including the first and the last.
 - The crew never stops at a place after being banned from it. A ban covers no other place, and no earlier visit.
 - The coins spent and the crates filled are whole numbers, and at most 14 and 9.
-- Nothing that's recorded as a lack is ever packed.
-- Any quarter hour at which the crew could have fitted a flashback in is offered, unless a ban, a lack, something that's packed, or the coins or crates rule it out.
+- Once the game has recorded that the crew lacks a thing, that thing is never packed.
+- A flashback is offered at every quarter hour that the crew had time for it, unless something else rules it out: a ban, a lack, what's already packed, or too few coins or crates.
 - If a flashback is ruled out, the reason is true.
 - What the crew carries at any time is just what fills a crate and came from an errand that began earlier.
 
 **The crossing** (trip)
 
 - Every flashback that's offered has a time, and the trip accepts just the flashbacks and times that are offered.
-- An accepted answer becomes the next episode, and unless it's giving up, the trip then waits for the player to drive on. Yesterday holds just the flashbacks that the episodes chose, at the times that they chose. A refused answer changes nothing.
-- An answer records just the lacks that it shows: a flashback's catch, or whatever would have helped a crew that did without and isn't packed. Setting out or driving on can only add the next trouble's obvious thing.
+- The player's answer to a trouble is added to the trip, which then waits for them to drive on, unless they gave up. An answer that breaks a rule changes nothing.
+- Yesterday holds just the flashbacks that the player chose, at the times that they chose.
+- A lack is recorded in just three ways. It can be a flashback's catch. The hard way, or giving up, records whatever would have helped and isn't packed. And meeting a trouble records the thing that it obviously calls for, such as a shovel for soft sand, if that isn't packed.
 - Whatever got the truck past a trouble was packed. If the crew did without, everything that would have helped is a lack or is used up.
 - A packed thing can always have its free use on a trouble that it suits, and never gets a second.
 - The hard way is allowed just when nothing at hand helps and it has been taken less than twice. After the second time, giving up takes its place. So every trouble has some answer.
-- A pursuer catches up as the rules say. The truck only reaches the sea once every trouble is answered, and then earns three stars, less one for each hard way.
+- A pursuer catches up after two more troubles, or else at the end of the road.
+- The truck only reaches the sea once every trouble is answered, and then earns three stars, less one for each hard way.
 
 **Looking ahead** (outlook, timing)
 
-- The outlook lists the next three troubles after any that's being faced, or as many as are left.
-- It tells the truth. However the crew gets to a listed trouble by free uses alone, it offers just the listed flashbacks, and they have just the listed things at hand, less any that they used on the way.
-- The troubles that are named for some things are just those in the outlook that one of them suits.
+- "Up ahead" lists the next three troubles after any that's being faced, or as many as are left.
+- It tells the truth. If the crew gets to a listed trouble with no other flashback and no hard way, that trouble offers just the listed flashbacks. They have just the listed things at hand, less any that they used on the way.
+- "Also helps with" and "Or keep it for" name just the troubles up ahead that the things in question suit.
 - Once a flashback is fixed, the others that have stopped fitting are just those that were listed for its time. Every offered time has such a list, and "Whenever it was" has just those that are on all of them.
-- The time with the most room is an offered one that shuts out the fewest, with ties as the rules say. The time left that settles a tie is only tested.
+- "Leave the most room" picks an offered time that shuts out the fewest. Ties go to the most time left, and then to the earliest. Adding up the time left is only tested.
 
 **Lunch** (lunch, itinerary)
 
-- The comic's day has one lunch if the rules allow one at any time, and otherwise none. It's at the café, for 30 minutes, at the earliest such time.
-- With lunch left out, the comic's stops are just the errands and favors that were fixed, at the same times. The stops that play uses never include a lunch.
+- The comic's day has one lunch if the rules under "Lunch" above allow one, and otherwise none. It's at the café, for 30 minutes, at the earliest time that they allow.
+- Lunch adds, drops and moves no errand or favor. It's no part of the day that's played, though keeping it off the screen until the end is only tested.
 - With lunch in, the crew still has time for every walk, and is only at a stop while its place is open. They never have lunch after being banned from the café.
 - The coins that the comic counts are those for the errands, and one for any lunch. They're still at most 14.
 
 **Moves and saves** (logbook)
 
-- A logbook is played up to its first answer that breaks a rule, and no further.
-- Playing the logbook that a move writes gives the old trip with just that move made. So no move changes a fixed flashback or forgets a lack.
+- A save is a list of the player's answers. It's played back up to the first one that breaks a rule, and no further.
+- The save that a move makes plays back as the old trip with just that move added. So no move changes a fixed flashback or forgets a lack. Storing that save isn't proved, and a crash or a second tab can still lose a move, as "Limits" says.
 
-The compiler also checks, by the claims in app.stet, that no handler saves anything except through game.stet's `make`, `start` and `record_stars`. They don't say when those may be called.
+The compiler also checks, by the claims in app.stet, that the page only saves by making a move, starting a road or recording stars. That doesn't say when it may do so, and so doesn't keep a trip from being erased by mistake.
 
 ### Where the proofs stop
 
 - They take the tables of places, things, flashbacks, troubles and roads as given, and so too the lengths of the walks.
-- They're about recorded lacks, and say nothing of words or pictures.
-- They end at the logbook that's to be saved. They don't cover the bodies of game.stet's functions, which button makes which move, which trip or things a view passes to the rules, or the text of a save or a link.
-- They're about calls that return, and don't rule out a panic. Two lines of the story check at run time that an episode's thing was packed and suits its trouble, though the claims on `Trip` already say so.
+- They say nothing of words or pictures. So it isn't proved that every lack which the story tells of is one that's recorded.
+- They don't cover which button makes which move, or which trip or things a screen asks the rules about. Nor do they cover the browser's storage, the text of a save or a link, or each road's best stars.
+- They don't rule out that the page stops with an error, or hangs.
 
 ## What's only tested
 
