@@ -35,3 +35,34 @@ All of this was on the built page, in Chromium.
 - I tried links that were cut short, forged or 50 KB long, broken saves, full and blocked storage, a frozen tab, Back, and a refused clipboard.
 - I tried double clicks and taps, Escape in dialogs, a drag that leaves the day bar, and a scroll that starts on it. A pinch on the bar slides the flashback and doesn't zoom.
 - I looked at a crew that carries eight things, an eleven-panel day in its print styles, and a phone in dark mode. I tried no other browser, and no screen reader.
+
+## 2027-01-08, of 4f6d561
+
+I looked where the review above didn't, and found two small bugs in what's drawn. Neither loses anything or breaks a rule of play. The code hasn't changed, so that review's two bugs are still open, and its first is the worst of the four.
+
+### Bugs
+
+1. **The truck's lost wheel comes back by itself.**
+   - Input: on road 8, answer the lost wheel with the planks. Or open `?comic=16-hard_way-hard_way-give_up`, where the crew gives up at the lost wheel.
+   - Right answer: the picture agrees with its words, so the truck has no front wheel in either. The story has just shown it rolling away, and nobody fetched it.
+   - What happened: beside "Three wheels and a ski", the truck drives off on its front wheel, with no ski. In the link's last panel, "And that is where we stayed", it stands whole, though it's stranded for want of that wheel.
+2. **In high contrast, the player is told to slide into a green that isn't there.** The list of times still works.
+   - Input: turn on forced colors, light or dark, as Windows' contrast themes do. I used Chromium's emulation. On road 1, pick the planks.
+   - Right answer: the day bar marks where the flashback fits, since the page says "Slide it anywhere in the green".
+   - What happened: those hours were the same color as the rest of the bar, and had no outline. The walks were gone too, and a draft looked like a fixed errand.
+
+### For the owner to decide
+
+- **With large text, timing a flashback is wider than a phone.** With the browser's font size at 24, the page is 402 pixels wide on a screen of 390 or 320, and the end of the day bar is off it. A size of 20 fits a screen of 360.
+
+### What I tried
+
+All of this was on the built page, in Chromium.
+
+- I took 1,149 random steps in pairs of tabs that shared a trip, one by mouse and one by touch. They included double and triple presses, reloads, Back, Forward and a friend's link. No step lost, changed or doubled an answer, unless it started a road. Each of 913 screens matched a fresh load of the same save.
+- I looked at a panel for every trouble, errand and favor. In the 80 old links, at three widths, no bubble was cut off or overlapped another.
+- I printed to PDF and looked at the pages: upright, sideways, in dark mode and with a toast showing. Every panel was whole.
+- I tried links with tracking parameters, escapes and `#day-before`, and pasted a link that was copied on plain HTTP.
+- I cleared the storage during a draft, and filled it and freed it again, after which the next move saved the missed ones too. Damaged best stars start afresh without a word, as a damaged save does.
+- I tried Escape and the right button during a drag, a long press before one, the times by keyboard, and the road list in a window of 320 by 256.
+- I didn't repeat the check of the rules against a model. I tried no other browser, and no screen reader.
