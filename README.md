@@ -11,11 +11,6 @@ It's a web page of HTML and SVG, written in Stet. Stet's pages are experimental,
     stet prove          # proves the claims
     stet release        # writes the site to site/dist, to be served at the top of a site
 
-## Questions for the owner
-
-- Should a crew that has spent all 14 coins still get lunch? It gets none, since the brief says that money never exceeds its limit. Lunch on the house would need a caption of its own.
-- Should a crew that's been banned from the café still get lunch? It only does if lunch fits before the dominoes, since a ban lasts for the rest of the day.
-
 ## The rules
 
 - Yesterday runs from 8:00 to 20:00, and begins and ends at the truck yard. The crew stays together, and takes 15 minutes to walk a block.
