@@ -24,6 +24,7 @@ It's a web page of HTML and SVG, written in Stet. Stet's pages are experimental,
 - Reaching the sea earns three stars, less one for each hard way.
 - Tabs share one trip. If a tab has missed another's moves, its next move or change of road only brings it up to date, and it says so.
 - Starting a road erases the last trip and its comics. The page warns of that beside each button that does it.
+- Pressing a control twice never makes a choice that the player didn't point at or move to. The list of roads opens with the focus on its heading, and Tab goes on to the roads.
 
 ### Looking ahead
 
@@ -126,6 +127,7 @@ The compiler also checks, by the claims in app.stet, that the page only saves by
 - What the page shows, including the gauges, the diary, the map, the day bar, the lists for looking ahead and the comics, and that no bubble covers a caption.
 - Choosing a time by mouse and by touch, where a scroll leaves it alone.
 - That no control erases a trip or its comics without a warning.
+- That a second Enter or Space chooses nothing more, on each control of each kind of screen, and that no road opens under the road button, in six sizes of window.
 - Saving and links, play with the storage full, and play from two tabs, even if one has missed the other's moves.
 
 Three things were only checked by eye: the drawings, whether a line hints at a lack in other words, and the layout for printing, in Chromium's PDFs on A4 and Letter. Sliding was timed by hand, at under 10 ms a step. The page has labels and live regions for a screen reader, but hasn't been tried with one.

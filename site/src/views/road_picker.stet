@@ -6,7 +6,8 @@ import ./route { Stars }
 
 pub view RoadPicker(on.close) {
   <dialog.Dialog aria-label="Choose a road" on.close={on.close()}>
-    <h2>"Choose a road"</h2>
+    // With the focus on a road, a second press of the key that opened this would start it.
+    <h2 tabindex="-1" autofocus>"Choose a road"</h2>
     <p>
       "Each has its own troubles, and every one can be crossed with three stars."
       if game.is_under_way { <b>" Choosing one ends the trip that you're on."</b> }
