@@ -39,6 +39,10 @@ fn open(screen: Screen) -> BrowserTab {
   tab
 }
 
+fn area_in_reach(tab: BrowserTab) -> Text {
+  if tab.count(css("dialog")) > 0 { "dialog" } else { "html" }
+}
+
 // The diary has any flashback that's being timed, as well as those that are saved.
 fn choices_made(tab: BrowserTab) -> (Text?, List<Text>) {
   (tab.stored(:local, "logbook"), tab.texts(css(".diary li")))
@@ -52,8 +56,7 @@ test "a second Enter or Space chooses nothing more, on any control of any screen
     tab = open(screen)
 
     // Two of the roads stand for all 40, and the time's arrows are meant to be pressed again.
-    area = if tab.count(css("dialog")) > 0 { "dialog" } else { ".page" }
-    controls = "{area} :is(a, button):not(.roads > :nth-child(n + 3), .stepper *)"
+    controls = "{area_in_reach(tab)} :is(a, button):not(.roads > :nth-child(n + 3), .stepper *)"
     label = tab.texts(css(controls)).get(index) else return
     tab.press_in(css(controls, text: label), key)
     once = choices_made(tab)
@@ -71,4 +74,71 @@ test "the list of roads never opens with a road under the button that opened it"
   button = tab.bounding_box("Road 1 of 40")
   tab.click("Road 1 of 40")
   expect not tab.bounding_box(css(".roads")).overlaps(button)
+}
+
+// A mouse holds still through a double click, even a slow one, and a finger lands a little apart.
+table Pointer | pause: Duration | drift: F64 {
+  mouse       | 100ms           | 2.0
+  slow_mouse  | 800ms           | 2.0
+  finger      | 200ms           | 12.0
+}
+
+// This presses whatever is at that point of the window.
+fn press_at(tab: BrowserTab, pointer: Pointer, x: F64, y: F64) {
+  area = css(area_in_reach(tab))
+  box = tab.bounding_box(area)
+  if pointer == :finger {
+    tab.finger_down(area, x - box.x, y - box.y)
+    tab.finger_up()
+  } else {
+    tab.point_at(area, x - box.x, y - box.y)
+    tab.pointer_down()
+    tab.pointer_up()
+  }
+}
+
+// A press on the list of times or on a button takes the focus, even if it changes nothing else.
+fn expect_second_press_ignored(tab: BrowserTab, pointer: Pointer, x: F64, y: F64) {
+  press_at(tab, pointer, x, y)
+  expect tab.is_visible("When was that?") and tab.count(css("dialog")) == 0
+  once = tab.screen()
+  wait(pointer.pause)
+  press_at(tab, pointer, x + pointer.drift, y + pointer.drift)
+  expect tab.screen() == once and tab.count(css(".planner :focus")) == 0
+}
+
+test "a double click or tap anywhere on an offer does just what a single one does" {
+  set_time_limit(120s)
+  tab = resume(save_after(1, []))
+  (width, offer) = each(
+    (390, "Bought last year's baguette"),
+    (1024, "Bought last year's baguette"),
+    (1280, "Studied conversational Camel"),
+  )
+  tab.resize(width, 768)
+  pointer = each(Pointer.all)
+  for across in [0.15, 0.75] {
+    for down in [0.1, 0.3, 0.5, 0.7, 0.9] {
+      tab.hover(offer)
+      box = tab.bounding_box(offer)
+      expect_second_press_ignored(
+        tab,
+        pointer,
+        box.x + box.width * across,
+        box.y + box.height * down,
+      )
+      tab.press("escape")
+      wait(1s)
+    }
+  }
+}
+
+test "a double click or tap that closes a dialog leaves the flashback behind it alone" {
+  tab = resume(save_after(1, []))
+  tab.click("Borrowed some planks")
+  bar = tab.bounding_box(css(".day-bar"))
+  tab.type("Time", "12:00–13:00")
+  tab.click(each("How to play", "Road 1 of 40"))
+  wait(1s)
+  expect_second_press_ignored(tab, each(Pointer.all), bar.x + 20.0, bar.y + 20.0)
 }
