@@ -25,6 +25,7 @@ It's a web page of HTML and SVG, written in Stet. Stet's pages are experimental,
 - Tabs share one trip. If a tab has missed another's moves, its next move or change of road only brings it up to date, and it says so.
 - Starting a road erases the last trip and its comics. The page warns of that beside each button that does it.
 - Pressing a control twice never makes a choice that the player didn't point at or move to. The list of roads opens with the focus on its heading, and Tab goes on to the roads.
+- A double click or tap that makes a move, opens or drops a flashback, or closes a dialog does just what a single one does. A press on the same spot counts again after 0.9 seconds, or half a second for a finger, and one anywhere else counts at once.
 
 ### Looking ahead
 
@@ -128,6 +129,7 @@ The compiler also checks, by the claims in app.stet, that the page only saves by
 - Choosing a time by mouse and by touch, where a scroll leaves it alone.
 - That no control erases a trip or its comics without a warning.
 - That a second Enter or Space chooses nothing more, on each control of each kind of screen, and that no road opens under the road button, in six sizes of window.
+- That the second half of a double click or tap changes nothing, at ten points of an offer in three widths of window, and on closing a dialog over the day bar.
 - Saving and links, play with the storage full, and play from two tabs, even if one has missed the other's moves.
 
 Three things were only checked by eye: the drawings, whether a line hints at a lack in other words, and the layout for printing, in Chromium's PDFs on A4 and Letter. Sliding was timed by hand, at under 10 ms a step. The page has labels and live regions for a screen reader, but hasn't been tried with one.
@@ -141,6 +143,7 @@ Three things were only checked by eye: the drawings, whether a line hints at a l
 | art/ | The drawings |
 | views/ | The screens, whose styles are in site/styles |
 | game.stet | The trip being played, and its saving |
+| shield.stet | What catches the second half of a double click |
 
 A save or a link holds only a road's number and the player's choices, and is played again to be read. So a change to the roads or to a flashback's terms can cut an old save short, or make an old link unreadable. rules/published/ records the roads, the terms and some links, so that such a change fails a test.
 

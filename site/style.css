@@ -71,3 +71,5 @@ dialog > :is(h2, p) { margin-bottom: 0.75rem; }
   background: none;
   color: var(--ink);
 }
+
+.shield { position: fixed; z-index: 1; translate: -50% -50%; touch-action: manipulation; }

@@ -1,6 +1,7 @@
 import router
 import widgets/toasts
 import ./game
+import ./shield { Shield }
 import ./views/cover { Cover }
 import ./views/ending { OwnEnding, SharedEnding }
 import ./views/masthead { Masthead }
@@ -15,7 +16,11 @@ claim never uses game.turn_page except [game.make, game.start]
 claim never uses Storage.set except [game.turn_page, game.record_stars]
 
 view Page() {
-  <div class="page light" on.keydown.escape={game.drop_draft()}>
+  <div
+    class="page light"
+    on.keydown.escape={game.drop_draft()}
+    on.pointerup={shield.note_press(event)}
+  >
     <Masthead/>
     <main id="stage" tabindex="-1">
       if router.query("comic") is some(code) {
@@ -29,6 +34,7 @@ view Page() {
       }
     </main>
     <toasts.ToastList/>
+    <Shield/>
   </div>
 }
 

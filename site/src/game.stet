@@ -9,6 +9,7 @@ import ./rules/memory { Memory, Time }
 import ./rules/outlook { outlook }
 import ./rules/roads { RoadNumber }
 import ./rules/trip { Answer, Trip }
+import ./shield
 
 // The most stars that the player has earned on each road.
 data Records { stars: Map<Int, Int> = Map() }
@@ -83,6 +84,7 @@ fn turn_page(next: Logbook) {
 
 // Each move replaces the button that made it, so the reader is taken to the new panel.
 fn show_stage() {
+  shield.raise()
   Window.focus("stage")
   Window.scroll("html", 0, 0)
 }

@@ -51,18 +51,20 @@ fn choices_made(tab: BrowserTab) -> (Text?, List<Text>) {
 test "a second Enter or Space chooses nothing more, on any control of any screen" {
   set_time_limit(120s)
   screen = each(screens())
-  key = each("enter", "space")
   for index in 0..Int.max_value() {
     tab = open(screen)
 
     // Two of the roads stand for all 40, and the time's arrows are meant to be pressed again.
     controls = "{area_in_reach(tab)} :is(a, button):not(.roads > :nth-child(n + 3), .stepper *)"
     label = tab.texts(css(controls)).get(index) else return
-    tab.press_in(css(controls, text: label), key)
+    tab.press_in(css(controls, text: label), "enter")
     once = choices_made(tab)
     wait(2s)
-    tab.press(key)
-    expect choices_made(tab) == once
+    for key in ["space", "enter"] {
+      tab.press(key)
+      expect choices_made(tab) == once
+    }
+
     tab.close()
   }
 }
@@ -81,6 +83,12 @@ table Pointer | pause: Duration | drift: F64 {
   mouse       | 100ms           | 2.0
   slow_mouse  | 800ms           | 2.0
   finger      | 200ms           | 12.0
+}
+
+// Brings all of it into the window, and says where it is then.
+fn scrolled_to(tab: BrowserTab, target: Str) -> test_tabs.BoundingBox {
+  tab.point_at(target, 20.0, tab.bounding_box(target).height - 10.0)
+  tab.bounding_box(target)
 }
 
 // This presses whatever is at that point of the window.
@@ -119,8 +127,7 @@ test "a double click or tap anywhere on an offer does just what a single one doe
   pointer = each(Pointer.all)
   for across in [0.15, 0.75] {
     for down in [0.1, 0.3, 0.5, 0.7, 0.9] {
-      tab.hover(offer)
-      box = tab.bounding_box(offer)
+      box = scrolled_to(tab, offer)
       expect_second_press_ignored(
         tab,
         pointer,
@@ -141,4 +148,16 @@ test "a double click or tap that closes a dialog leaves the flashback behind it 
   tab.click(each("How to play", "Road 1 of 40"))
   wait(1s)
   expect_second_press_ignored(tab, each(Pointer.all), bar.x + 20.0, bar.y + 20.0)
+}
+
+test "a second later, a press on the very same spot is aimed at what's there" {
+  tab = resume(save_after(1, []))
+  tab.resize(1024, 768)
+  box = scrolled_to(tab, "Bought last year's baguette")
+  pointer = each(Pointer.mouse, Pointer.finger)
+  for hours in ["8:30–9:15", "11:15–12:00"] {
+    press_at(tab, pointer, box.x + box.width / 2.0, box.y + box.height / 2.0)
+    expect tab.texts(css(".diary .draft")) == ["{hours} Bought last year's baguette"]
+    wait(1s)
+  }
 }

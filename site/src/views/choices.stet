@@ -9,6 +9,7 @@ import ../rules/things { Thing }
 import ../rules/town { span }
 import ../rules/trip { Answer, Trip }
 import ../rules/troubles { Trouble }
+import ../shield
 import ../story/road_lines
 import ../story/town_lines
 import ./yesterday { Gauges }
@@ -111,13 +112,18 @@ view LastResort(trip: Trip, trouble: Trouble) {
 view CarefulButton(label: Str, accept: Str, answer: Answer, children: view()) {
   var is_asking = false
 
+  fn decline() {
+    @is_asking = false
+    shield.raise()
+  }
+
   <button on.click={@is_asking = true}>{label}</button>
   if @is_asking {
-    <dialog.AlertDialog aria-label="{label}?" on.close={@is_asking = false}>
+    <dialog.AlertDialog aria-label="{label}?" on.close={decline()}>
       <h2>"{label}?"</h2>
       <p>children()</p>
       <footer>
-        <button on.click={@is_asking = false}>"Not yet"</button>
+        <button on.click={decline()}>"Not yet"</button>
         <button class="primary" on.click={game.answer(answer)}>{accept}</button>
       </footer>
     </dialog.AlertDialog>
