@@ -1,7 +1,10 @@
+import json
 import test_tabs { BrowserTab, css, open_tab }
 import ../playing { resume }
 import ../rules/logbook { Logbook }
+import ../rules/published { old_links }
 import ../rules/trip_code
+import ../rules/troubles { Trouble }
 
 with test_tabs
 
@@ -55,4 +58,60 @@ test "the ski first shows beside its own line, and is still there after a reload
   tab.click("Drive on")
   tab.reload()
   expect front_in(tab, ".today") == "ski"
+}
+
+// What each line of the story leaves the truck with.
+const wheel_lines: List<(Text, Text)> = [
+  ("overtaken by our own front wheel", "nothing"),
+  ("Three wheels and a ski", "ski"),
+  ("three are plenty", "nothing"),
+  ("The wheel came straight back", "wheel"),
+  ("It brought the wheel down", "wheel"),
+  ("We chased it for six miles", "wheel"),
+]
+
+fn front_told(tab: BrowserTab, words: Str, so_far: Str) -> Text {
+  told = tab.texts(css(words)).join(" ")
+  wheel_lines.first_where(line => told.contains(line.0))?.1 else "{so_far}"
+}
+
+// There's one trip for each way to answer, and a thing can be remembered or unpacked.
+fn trips_that_lose_the_wheel() -> List<Logbook> {
+  var found = Map<Text, Logbook>()
+  for code in old_links().map(link => link.code) + ["16-hard_way-hard_way-give_up"] {
+    log = trip_code.decode(code) else panic("the link can be read")
+    episode = log.replay().episodes.first_where(it => it.trouble == :wheel) else continue
+    found[if episode.answer is :remember(it) { it.flashback.name } else { "{episode.answer}" }] =
+      log
+  }
+
+  expect found.size == 2 * Trouble.wheel.remedies().size + 2
+  found.values()
+}
+
+test "every picture of the crossing has the front wheel that the words so far have left" {
+  set_time_limit(120s)
+  whole = each(trips_that_lose_the_wheel())
+  tab = resume(Logbook { road: whole.road })
+  var front = "wheel"
+  for count in 0..=whole.answers.size {
+    for has_driven_on in [false, true] {
+      save = Logbook { ..whole, answers: whole.answers[..count], has_driven_on }
+      tab.store(:local, "logbook", json.encode(save))
+      if save.replay().is_over() { continue }
+      front = front_told(tab, ".caption", front)
+      expect front_in(tab, "main") == front
+    }
+  }
+
+  // In a comic, a panel's picture comes after its caption and before its last line.
+  for reader in [tab, open_tab("/?comic={trip_code.encode(whole)}", browser: "phone")] {
+    front = "wheel"
+    for i, drawn in fronts_in_crossing(reader) {
+      panel = "#crossing .panel:nth-child({i + 1})"
+      front = front_told(reader, "{panel} .caption", front)
+      expect drawn == front
+      front = front_told(reader, "{panel} .ending", front)
+    }
+  }
 }
