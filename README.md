@@ -41,6 +41,7 @@ It's a web page of HTML and SVG, written in Stet. Stet's pages are experimental,
 
 - At each stop in "The Day Before", the crew carries all that they picked up earlier by the clock, apart from what fills no crate. The more crates that fills, the more worn they look.
 - A truck with no crate filled sets out to a line of its own, even if the crew has a permit or has learned something.
+- Once the front wheel is lost, the truck stays as the story left it, in play and in "The Crossing". It has a ski after the planks, and nothing there after the engine know-how or giving up. The magnet, the baguette and the hard way get the wheel back.
 
 ### Lunch
 
@@ -126,6 +127,7 @@ The compiler also checks, by the claims in app.stet, that the page only saves by
 - That the day bar and the buttons hold still during a slide, for two flashbacks at four widths.
 - That all 40 roads and every term are as they were published, that 80 old links read back with the same stars, and that an old save opens.
 - What the page shows, including the gauges, the diary, the map, the day bar, the lists for looking ahead and the comics, and that no bubble covers a caption.
+- That each picture of the truck has the front wheel that the words have left it, for every answer to the lost wheel, in play, on the last page and from a link.
 - Choosing a time by mouse and by touch, where a scroll leaves it alone.
 - That no control erases a trip or its comics without a warning.
 - That a second Enter or Space chooses nothing more, on each control of each kind of screen, and that no road opens under the road button, in six sizes of window.
@@ -139,7 +141,7 @@ Three things were only checked by eye: the drawings, whether a line hints at a l
 | In site/src | |
 |-|-|
 | rules/ | The town, the flashbacks, the day, the trip, the outlook and lunch, with no vars or views |
-| story/ | The words |
+| story/ | The words, and what they leave of the front wheel |
 | art/ | The drawings |
 | views/ | The screens, whose styles are in site/styles |
 | game.stet | The trip being played, and its saving |

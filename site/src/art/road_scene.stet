@@ -2,6 +2,7 @@
 import ../rules/things { Thing }
 import ../rules/trip { Answer }
 import ../rules/troubles { Trouble }
+import ../story/front_wheel { FrontWheel }
 import ./desert { Desert, Dust, light_at }
 import ./obstacles { Obstacle }
 import ./people { Mood }
@@ -19,6 +20,7 @@ pub view RoadScene(
   trouble: Trouble,
   stage: Int,
   cargo: List<Thing>,
+  front_wheel: FrontWheel,
   answer: Answer?,
   is_past: Bool,
   has_tarp: Bool = false,
@@ -38,7 +40,7 @@ pub view RoadScene(
           cargo={cargo}
           has_tarp={has_tarp}
           mood={mood_after(answer)}
-          has_front_wheel={is_past or trouble != :wheel}
+          front_wheel={front_wheel}
         />
       </g>
       if is_in_front {

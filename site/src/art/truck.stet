@@ -1,5 +1,6 @@
 // The truck faces right, with its tail at x = 0 and its wheels on y = 0. It's 350 long.
 import ../rules/things { Thing }
+import ../story/front_wheel { FrontWheel }
 import ./people { Head, Mood }
 import ./props { Prop }
 
@@ -7,11 +8,12 @@ import ./props { Prop }
 pub view Truck(
   cargo: List<Thing>,
   mood: Mood?,
+  front_wheel: FrontWheel,
   has_tarp: Bool = false,
   has_bulb: Bool = true,
-  has_front_wheel: Bool = true,
 ) {
-  <g class="truck">
+  // On three wheels, it only stays level while the crew is in it to lean.
+  <g class="truck" transform={if front_wheel == :missing and mood is none { "rotate(5 66 -27)" }}>
     <g class="bodywork">
       if has_bulb { <g transform="translate(222 -146)"><Bulb/></g> }
       bulky = cargo.filter(thing => thing.bulk > 0)
@@ -26,7 +28,11 @@ pub view Truck(
       <path class="gray" d="M-4 -38h358v11H-4z"/>
     </g>
     <Wheel x={66} y={-27}/>
-    if has_front_wheel { <Wheel x={286} y={-27}/> }
+    match front_wheel {
+      :attached => <Wheel x={286} y={-27}/>
+      :missing => {}
+      :ski => <Ski/>
+    }
   </g>
 }
 
@@ -61,6 +67,13 @@ pub view Wheel(x: Int, y: Int) {
       <circle class="white" r="13"/>
       <path d="M-6 0h12M0 -6v12"/>
     </g>
+  </g>
+}
+
+view Ski() {
+  <g class="ski">
+    <path class="brown" d="M262 -10l17-26h14l17 26h-13l-11-16-11 16z"/>
+    <path class="tan" d="M222 -11h108q18 0 26-18l10 5q-10 25-36 25H222z"/>
   </g>
 }
 

@@ -7,6 +7,7 @@ import ../rules/lunch { stops_with_lunch }
 import ../rules/town { clock, day_end, day_start }
 import ../rules/trip { Trip }
 import ../story/comic_lines
+import ../story/front_wheel { front_wheel_after, front_wheel_at }
 import ../story/road_lines
 import ../story/town_lines
 import ./day_bar { DayBar }
@@ -15,6 +16,7 @@ import ./panel { Panel }
 // The truck has its whole load in every panel, since of course it always did.
 pub view CrossingComic(trip: Trip) {
   live load = cargo(trip.day)
+  live last_wheel = front_wheel_after(trip.episodes)
 
   <section class="comic" id="crossing">
     <h2>"The Crossing"</h2>
@@ -39,6 +41,7 @@ pub view CrossingComic(trip: Trip) {
             trouble={trouble}
             stage={stage}
             cargo={@load}
+            front_wheel={front_wheel_at(trouble, trip.episodes[..stage])}
             answer={episode.answer}
             is_past={false}
           />
@@ -50,7 +53,7 @@ pub view CrossingComic(trip: Trip) {
           ending="All it takes is a little planning."
           footnote="The end"
         >
-          <Arrival cargo={@load}/>
+          <Arrival cargo={@load} front_wheel={@last_wheel}/>
         </Panel>
       } else {
         <Panel
@@ -58,7 +61,7 @@ pub view CrossingComic(trip: Trip) {
           ending="It's the only desert with a lighthouse, and no ship has hit it yet."
           footnote="The end"
         >
-          <Campsite cargo={@load} stage={trip.episodes.size}/>
+          <Campsite cargo={@load} front_wheel={@last_wheel} stage={trip.episodes.size}/>
         </Panel>
       }
     </div>

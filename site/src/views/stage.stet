@@ -6,6 +6,7 @@ import ../rules/itinerary { cargo }
 import ../rules/town { clock }
 import ../rules/trip { Episode, Trip }
 import ../rules/troubles { Trouble }
+import ../story/front_wheel { front_wheel_after, front_wheel_at }
 import ../story/road_lines
 import ../story/town_lines
 import ./choices { Choices }
@@ -21,6 +22,7 @@ pub view Stopped(trip: Trip, trouble: Trouble) {
       trouble={trouble}
       stage={trip.episodes.size}
       cargo={cargo(trip.day)}
+      front_wheel={front_wheel_at(trouble, trip.episodes)}
       has_tarp={trip.day.room_left() > 0}
       answer={none}
       is_past={false}
@@ -35,6 +37,7 @@ pub view Moving(trip: Trip, episode: Episode) {
       trouble={episode.trouble}
       stage={trip.episodes.size - 1}
       cargo={cargo(trip.day)}
+      front_wheel={front_wheel_after(trip.episodes)}
       has_tarp={trip.day.room_left() > 0}
       answer={episode.answer}
       is_past={true}
