@@ -1,11 +1,7 @@
 #!/usr/bin/env node
 // A contrast theme takes the page's backgrounds away. This reads the pixels that are left.
 import { check, withTab } from "./support/chromium.mjs";
-
-const timingTheMagnet = {
-  save: { road: 1, answers: [{ remember: { flashback: "planks", start: 540 } }], has_driven_on: true },
-  steps: ["Haggled for a giant magnet"],
-};
+import { screens } from "./support/screens.mjs";
 
 // These are WCAG's measures, by which a shape needs a contrast of 3 to be told from another.
 function luminance(color) {
@@ -55,12 +51,70 @@ async function checkGauges(tab, theme) {
   }
 }
 
+// Anything without words is there for its looks, and so are the classes that mark a state. This
+// gives each kind of them that the page has, with the way to take it away. The drawings in .art keep
+// their own colors.
+function findMarks() {
+  const name = it => [it.localName, ...it.classList].join(".");
+  const isShown = it => it.checkVisibility({ visibilityProperty: true });
+  const everything = [...(document.querySelector("dialog") ?? document.body).querySelectorAll("*")];
+  const marks = new Map();
+  const add = (element, kind, removal) => {
+    if (!marks.has(kind)) marks.set(kind, { element, ...removal });
+  };
+  for (const element of everything.filter(it => isShown(it) && !it.closest(".art"))) {
+    const kind = `${name(element.parentElement)} > ${name(element)}`;
+    for (const state of ["draft", "passed", "lit", "used"]) {
+      if (element.classList.contains(state)) add(element, `the state of ${kind}`, { state });
+    }
+    if (element.ariaCurrent) add(element, `the current ${kind}`, { attribute: "aria-current" });
+
+    const isIcon = element.localName === "svg" && !element.closest(".star-row > :not(.lit)");
+    const isShape = element instanceof HTMLElement && !element.firstElementChild && !element.textContent;
+    const { width, height } = element.getBoundingClientRect();
+    if ((isIcon || isShape) && width * height > 0 && !element.closest(":disabled")) add(element, kind, {});
+  }
+
+  window.marks = marks;
+  return [...marks.keys()];
+}
+
+// Compares a picture of each mark with one of a stand-in that lacks it.
+async function checkMarks(tab, where, checked) {
+  for (const kind of await tab.run(findMarks)) {
+    if (checked.has(kind)) continue;
+    checked.add(kind);
+    await tab.run(kind => marks.get(kind).element.setAttribute("data-mark", ""), kind);
+    const before = (await tab.picture("[data-mark]")).flat();
+    await tab.run(kind => {
+      const { element, state, attribute } = marks.get(kind);
+      const blank = element.cloneNode(element.localName !== "svg");
+      if (state) blank.classList.remove(state);
+      else if (attribute) blank.removeAttribute(attribute);
+      else if (element.localName !== "svg") blank.style.visibility = "hidden";
+      element.replaceWith(blank);
+    }, kind);
+    const after = (await tab.picture("[data-mark]")).flat();
+    await tab.run(kind => {
+      document.querySelector("[data-mark]").replaceWith(marks.get(kind).element);
+      marks.get(kind).element.removeAttribute("data-mark");
+    }, kind);
+    check(before.some((color, i) => standsOut(color, after[i])), `${where}: ${kind} can't be seen`);
+  }
+}
+
 await withTab(async tab => {
-  await tab.resize(1280, 1400);
+  await tab.resize(1280, 2400);
   for (const theme of ["light", "dark"]) {
     await tab.setMedia({ "forced-colors": "active", "prefers-color-scheme": theme });
-    await tab.open(timingTheMagnet);
+    await tab.open(screens["timing the magnet"]);
     await checkDayBar(tab, theme);
     await checkGauges(tab, theme);
+
+    const checked = new Set();
+    for (const [name, screen] of Object.entries(screens)) {
+      await tab.open(screen);
+      await checkMarks(tab, `${theme}, ${name}`, checked);
+    }
   }
 });
