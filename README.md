@@ -7,7 +7,7 @@ Whenever something stops the truck, pick a flashback to the day before, and slid
 It's a web page of HTML and SVG, written in Stet. Stet's pages are experimental, and this one has only been tried in Chromium.
 
     stet run --watch    # serves it, and needs Node 22.15 or later
-    stet test           # runs the tests
+    stet test           # runs the tests, and with --scripts those in test/ too
     stet prove          # proves the claims
     stet release        # writes the site to site/dist, to be served at the top of a site
 
@@ -51,6 +51,10 @@ It's a web page of HTML and SVG, written in Stet. Stet's pages are experimental,
 - Its last line is about the goat, the penguin or Grandpa, whichever joined last before lunch by the clock.
 - The comic's day bar shows lunch and its walks, and the last panel counts the walks and the coin.
 - Lunch is no part of play. It's worked out from the finished trip and never saved, so old links get theirs too.
+
+### The browser's settings
+
+- In a contrast theme, the hours that fit are still green. The walks are dots, a fixed stop is hollow, and the flashback being timed is solid. Those and the gauges take the theme's colors.
 
 ## Limits
 
@@ -129,6 +133,7 @@ The compiler also checks, by the claims in app.stet, that the page only saves by
 - What the page shows, including the gauges, the diary, the map, the day bar, the lists for looking ahead and the comics, and that no bubble covers a caption.
 - That each picture of the truck has the front wheel that the words have left it, for every answer to the lost wheel, in play, on the last page and from a link.
 - Choosing a time by mouse and by touch, where a scroll leaves it alone.
+- That in forced colors, light and dark, the day bar and the gauges read right, and no shape, icon or marked state on 14 screens is lost. This reads the pixels in Chromium's emulation.
 - That no control erases a trip or its comics without a warning.
 - That a second Enter or Space chooses nothing more, on each control of each kind of screen, and that no road opens under the road button, in six sizes of window.
 - That the second half of a double click or tap changes nothing, at ten points of an offer in three widths of window, and on closing a dialog over the day bar.

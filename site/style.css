@@ -8,6 +8,7 @@
 @import "./styles/yesterday.css";
 @import "./styles/comics.css";
 @import "./styles/motion.css";
+@import "./styles/contrast.css";
 
 @palette { color: #c93d28; gray: warm }
 
