@@ -40,11 +40,12 @@ function connect(chromium) {
   };
 }
 
-export async function withTab(steps) {
+export async function withTab(steps, { fontSize = 16 } = {}) {
   const server = await serve(process.env.SITE);
   const origin = `http://127.0.0.1:${server.address().port}`;
   const profile = await mkdtemp(join(tmpdir(), "chromium-"));
   const flags = ["--headless", "--remote-debugging-pipe", `--user-data-dir=${profile}`];
+  flags.push(`--blink-settings=defaultFontSize=${fontSize}`);
   if (process.env.STET_NO_BROWSER_SANDBOX === "1") flags.push("--no-sandbox");
   const chromium = spawn(process.env.CHROME_PATH ?? "chromium", flags, {
     stdio: ["ignore", "ignore", "ignore", "pipe", "pipe"],
