@@ -55,6 +55,7 @@ It's a web page of HTML and SVG, written in Stet. Stet's pages are experimental,
 ### The browser's settings
 
 - In a contrast theme, the hours that fit are still green. The walks are dots, a fixed stop is hollow, and the flashback being timed is solid. Those and the gauges take the theme's colors.
+- The text follows the browser's font size, apart from the lettering inside drawings. Up to a size of 24, every screen fits widths from 320 up. Where it has to, "Up ahead" and the gauges go in a column, bubbles stand above their picture, and the day bar names every fourth hour.
 
 ## Limits
 
@@ -133,7 +134,8 @@ The compiler also checks, by the claims in app.stet, that the page only saves by
 - What the page shows, including the gauges, the diary, the map, the day bar, the lists for looking ahead and the comics, and that no bubble covers a caption.
 - That each picture of the truck has the front wheel that the words have left it, for every answer to the lost wheel, in play, on the last page and from a link.
 - Choosing a time by mouse and by touch, where a scroll leaves it alone.
-- That in forced colors, light and dark, the day bar and the gauges read right, and no shape, icon or marked state on 14 screens is lost. This reads the pixels in Chromium's emulation.
+- That in forced colors, light and dark, the day bar and the gauges read right, and no shape, icon or marked state on 15 screens is lost. This reads the pixels in Chromium's emulation.
+- That those screens fit at font sizes 16, 20 and 24, at up to nine widths each, with no word cut off, covered by another or shrunk. That's with the test machine's fonts.
 - That no control erases a trip or its comics without a warning.
 - That a second Enter or Space chooses nothing more, on each control of each kind of screen, and that no road opens under the road button, in six sizes of window.
 - That the second half of a double click or tap changes nothing, at ten points of an offer in three widths of window, and on closing a dialog over the day bar.

@@ -9,6 +9,7 @@
 @import "./styles/comics.css";
 @import "./styles/motion.css";
 @import "./styles/contrast.css";
+@import "./styles/narrow.css";
 
 @palette { color: #c93d28; gray: warm }
 
@@ -24,7 +25,7 @@
   --pale-violet: #e9e2f8;
   --outline: 3px solid var(--ink);
   --radius: 6px;
-  --font-size: 15px;
+  --font-size: 0.9375rem;
   --font-story: "Iowan Old Style", Charter, Georgia, "Liberation Serif", serif;
   --font-heading: "Avenir Next Condensed", "Arial Narrow", "Liberation Sans Narrow",
     "Roboto Condensed", sans-serif-condensed, sans-serif;
@@ -47,6 +48,7 @@ p { margin: 0; }
 [tabindex="-1"]:focus { outline: none; }
 
 button:not(.plain, .ghost), .button {
+  max-width: 100%;
   height: auto;
   padding: 0.5em 1em;
   border: 2px solid var(--ink);
@@ -54,6 +56,7 @@ button:not(.plain, .ghost), .button {
   font: 700 1.05rem/1.2 var(--font-heading);
   letter-spacing: 0.03em;
   text-transform: uppercase;
+  white-space: normal;
 
   &:active:not(:disabled) { box-shadow: none; translate: 0 3px; }
 }
@@ -68,7 +71,7 @@ dialog > :is(h2, p) { margin-bottom: 0.75rem; }
 .page {
   max-width: 82rem;
   margin-inline: auto;
-  padding: 0.75rem clamp(0.75rem, 2vw, 1.5rem) 2rem;
+  padding: 0.75rem clamp(12px, 2vw, 1.5rem) 2rem;
   background: none;
   color: var(--ink);
 }

@@ -70,8 +70,11 @@ function inspectLayout() {
         range.setStart(text, index);
         range.setEnd(text, index + word.length);
         const [box, ...rest] = range.getClientRects();
-        if (rest.length > 0) faults.add(`"${word}" is split`);
         checkInside(box, element, `"${word}"`);
+
+        // A toast lies over the page, and may have to break a link anywhere.
+        if (element.closest(".toast")) continue;
+        if (rest.length > 0) faults.add(`"${word}" is split`);
         words.push({ word, size, left: box.left, right: box.right, y: box.top + box.height / 2 });
       }
     }

@@ -25,6 +25,7 @@
 .cover {
   display: grid;
   gap: clamp(1.25rem, 6vh, 3.5rem) 2.5rem;
+  grid-template-columns: minmax(0, 1fr);
   align-items: center;
   margin-top: clamp(1rem, 4vw, 7vh);
 
@@ -47,7 +48,7 @@
 .rules {
   display: grid;
   gap: 1rem 1.5rem;
-  grid-template-columns: repeat(auto-fit, minmax(15rem, 1fr));
+  grid-template-columns: repeat(auto-fit, minmax(min(15rem, 100%), 1fr));
   margin: 0;
   padding: 0;
 

@@ -36,7 +36,7 @@
 .things {
   display: grid;
   gap: 2px;
-  grid-template-columns: repeat(auto-fill, minmax(min(6.5rem, 100%), 1fr));
+  grid-template-columns: repeat(auto-fill, minmax(min(var(--thing-width, 6.5rem), 100%), 1fr));
   grid-auto-rows: 1.7rem;
   margin: 0;
   padding: 0;

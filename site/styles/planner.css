@@ -1,6 +1,7 @@
 .planner {
   display: grid;
   gap: 0.7rem;
+  grid-template-columns: minmax(0, 1fr);
 
   header, footer { display: flex; flex-wrap: wrap; gap: 0.5rem 0.75rem; align-items: center; }
   header p { flex: 1 1 10rem; color: var(--faded-ink); }
@@ -34,6 +35,7 @@
 
 .day-bar {
   position: relative;
+  container-type: inline-size;
   height: 3.2rem;
   margin: 0 2px 1.4rem;
   outline: 2px solid var(--ink);
@@ -56,10 +58,12 @@
   }
 
   .visit.draft { background: var(--caption); }
+  svg { max-width: 100%; }
   .prop { width: min(100%, 2.2rem); }
   .lunch { width: min(100%, 1.5rem); height: auto; }
 
   .tick { position: absolute; top: calc(100% + 4px); font-size: 0.75rem; translate: -50% 0; }
   .tick:first-of-type { translate: 0; }
   .tick:last-of-type { translate: -100% 0; }
+  @container (width < 17rem) { .tick:nth-of-type(even) { display: none; } }
 }

@@ -6,7 +6,7 @@
 
 /* On a short, wide screen the caption goes beside the picture, to leave room for the choices. */
 @media (width >= 62rem) and (height < 64rem) {
-  .today .panel { display: grid; grid-template-columns: 1fr clamp(26rem, 62vh, 36rem); }
+  .today .panel { display: grid; grid-template-columns: 1fr minmax(0, clamp(26rem, 62vh, 36rem)); }
   .today .caption { align-content: center; border-right: var(--outline); border-bottom: 0; font-size: 1.3rem; }
 }
 
@@ -45,7 +45,7 @@
 /* The gauges are repeated by the choices unless yesterday is in view beside them. */
 @media (width >= 62rem) { .reminder { display: none; } }
 
-.offers { display: grid; gap: 0.7rem; grid-template-columns: repeat(auto-fit, minmax(11.5rem, 1fr)); }
+.offers { display: grid; gap: 0.7rem; grid-template-columns: repeat(auto-fit, minmax(min(11.5rem, 100%), 1fr)); }
 
 .offer, .at-hand {
   display: flex;

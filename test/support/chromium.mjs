@@ -88,18 +88,27 @@ class Tab {
     return result.value;
   }
 
+  // A page that's still loading may refuse the question.
+  async waitFor(selector) {
+    const deadline = Date.now() + 60_000;
+    while (!(await this.run(it => !!document.querySelector(it), selector).catch(() => false))) {
+      if (Date.now() > deadline) throw new Error(`${selector} never appeared`);
+      await sleep(10);
+    }
+  }
+
   async load(address, selector) {
     await this.send("Page.navigate", { url: this.origin + address });
-    const hasLoaded = () => this.run(it => document.querySelector(it) !== null, selector);
-    while (!(await hasLoaded().catch(() => false))) await sleep(10);
+    await this.waitFor(selector);
   }
 
   // Opens the page with this save, and presses the buttons that have these labels.
-  async open({ save = {}, address = "/", steps = [] }) {
+  async open({ save = {}, address = "/", steps = [], until = "#stage" }) {
     await this.load("/icon.svg", "svg:root");
     await this.run(it => localStorage.setItem("logbook", JSON.stringify(it)), save);
     await this.load(address, "#stage");
     for (const label of steps) await this.press(label);
+    await this.waitFor(until);
   }
 
   press(label) {

@@ -25,6 +25,8 @@ export const screens = {
   "the hard way": { save: after(1), steps: ["Do it the hard way"] },
   "giving up": { save: after(1, "hard_way", "hard_way"), steps: ["Give up"] },
   "the comics": { save: after(1, ...crossing) },
+  // The clipboard refuses a press that no person made, so the link is shown in its place.
+  "a link to copy": { save: after(1, ...crossing), steps: ["Copy a link"], until: ".toast" },
   "a friend's comics": { save: after(1, planks), address: "/?comic=16-hard_way-hard_way-give_up" },
   "a bad link": { address: "/?comic=garbled" },
 };
