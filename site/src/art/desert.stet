@@ -93,7 +93,9 @@ pub view Arrival(cargo: List<Thing>, front_wheel: FrontWheel) {
     <path class="red" d="M674 138h52l4 36h-60zM667 210h66l4 36h-74zM672 56l28-28 28 28z"/>
     <path class="yellow" d="M680 56h40v38h-40z"/>
     <path class="dark" d="M666 94h68v9h-68zM690 278v-16q10-14 20 0v16z"/>
-    <g transform="translate(30 322)"><Truck cargo={cargo} mood={none} front_wheel={front_wheel} has_bulb={false}/></g>
+    <g transform="translate(30 322)">
+      <Truck cargo={cargo} mood={none} front_wheel={front_wheel} has_bulb={false}/>
+    </g>
     <Crew mood={:glad} x={510} y={330}/>
   </Desert>
 }
@@ -101,7 +103,9 @@ pub view Arrival(cargo: List<Thing>, front_wheel: FrontWheel) {
 pub view Campsite(cargo: List<Thing>, front_wheel: FrontWheel, stage: Int) {
   <Desert light={:night} stage={stage} label="The crew stands by a campfire in the desert">
     <ellipse class="beam bare" cx="650" cy="322" rx="140" ry="28"/>
-    <g transform="translate(30 322)"><Truck cargo={cargo} mood={none} front_wheel={front_wheel}/></g>
+    <g transform="translate(30 322)">
+      <Truck cargo={cargo} mood={none} front_wheel={front_wheel}/>
+    </g>
     <Crew mood={:worried} x={530} y={326}/>
     <path class="orange" d="M664 320q-20-24 2-50l8 14q0-24 16-38q0 24 16 38t-2 36z"/>
     <path class="yellow bare" d="M674 318q-6-16 11-32q16 18 10 32z"/>
