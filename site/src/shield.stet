@@ -1,5 +1,5 @@
 // When a press puts something else under the pointer, the rest of a double click or tap lands on
-// this shield. Stet itself only keeps it from clicking a button, and only for half a second.
+// this shield. Stet itself keeps it from clicking a button, but not from the day bar or a select.
 
 // How far away a second press can be, in pixels, and how late. A finger wanders, and a mouse can be
 // set to a slow double click.
