@@ -1,7 +1,7 @@
 import test_tabs { BrowserTab, css, open_tab }
 import ./playing { cross, remember, resume, saved_in, set_out }
+import ./rules/helpers { first_crossing, save_after }
 import ./rules/published { old_links }
-import ./rules/trip_code
 
 with test_tabs
 
@@ -49,7 +49,7 @@ test "a tab that has fallen behind says why it didn't change roads" {
 
 test "a tab that has fallen behind doesn't lower a road's best result" {
   link = old_links().first_where(it => it.stars == 1) else panic("some old trip has one star")
-  whole = trip_code.decode(link.code) else panic("an old link can be read")
+  whole = link.save()
   tab = open_tab("/")
   tab.store(:local, "logbook", json.encode(Logbook { ..whole, has_driven_on: false }))
   var better = Records {}
@@ -87,7 +87,7 @@ fn expect_warnings(save: Logbook, address: Str, area: Str, warning: Str) {
 
 test "no control erases a trip or its comics without a warning beside it" {
   set_time_limit(120s)
-  arrived = trip_code.decode(old_links()[0].code) else panic("an old link can be read")
+  arrived = save_after(1, first_crossing)
   (save, warning) = each(
     (Logbook { answers: [:hard_way], has_driven_on: true }, "ends the trip that you're on"),
     (Logbook { ..arrived, has_driven_on: false }, "ends the trip that you're on"),

@@ -1,7 +1,11 @@
 // Steps that the page tests share.
 import json
 import test_tabs { BrowserTab, open_blank_tab, open_tab }
+import ./rules/helpers { first_crossing }
 import ./rules/logbook { Logbook }
+import ./rules/town { clock }
+import ./story/road_lines
+import ./story/town_lines
 
 pub fn resume(log: Logbook, address: Str = "/") -> BrowserTab {
   tab = open_blank_tab()
@@ -39,17 +43,22 @@ pub fn struggle(tab: BrowserTab) {
   tab.click("Drive on")
 }
 
-// Crosses the first road without the hard way.
+// Plays `first_crossing` to the sea, by the page's own controls.
 pub fn cross(tab: BrowserTab) {
-  remember(tab, "Borrowed some planks", "9:00–10:00")
-  remember(tab, "Haggled for a giant magnet", "10:00–11:00")
-  use(tab, "goat")
-  remember(tab, "Caught up on the gossip", "17:30–19:00")
-  remember(tab, "Bought a good long rope", "11:15–12:00")
-  remember(tab, "Borrowed a parasol", "12:30–13:15")
-  for noun in ["planks", "gossip", "giant magnet", "parasol"] { use(tab, noun) }
-  remember(tab, "Studied conversational Camel", "13:45–15:45")
-  use(tab, "grandpa")
+  for answer in first_crossing {
+    match answer {
+      :remember(memory) => {
+        errand = memory.errand()
+        remember(
+          tab,
+          town_lines.title(errand.activity),
+          "{clock(errand.start)}–{clock(errand.end)}",
+        )
+      }
+      :unpack(thing) => use(tab, road_lines.noun(thing))
+      :hard_way | :give_up => panic("the first crossing earns three stars")
+    }
+  }
 }
 
 pub fn get_stranded(tab: BrowserTab) {

@@ -11,7 +11,7 @@ data Screen { save: Logbook, address: Text = "/", steps: List<Text> = [] }
 
 fn screens() -> List<Screen> {
   under_way = save_after(1, first_crossing[..2])
-  at_the_end = Logbook { answers: first_crossing + [:unpack(:grandpa)] }
+  at_the_end = Logbook { answers: first_crossing }
   out_of_patience = save_after(1, [:hard_way, :hard_way])
   stranded = save_after(1, [:hard_way, :hard_way, :give_up])
   link = "/?comic=8-hard_way-hard_way-give_up"

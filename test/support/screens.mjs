@@ -7,6 +7,7 @@ const busyDay = [
   planks, fixed("magnet", 10), { unpack: "goat" }, fixed("gossip", 17.5), fixed("rope", 11.25),
   fixed("parasol", 12.5), { unpack: "planks" }, { unpack: "gossip" },
 ];
+// This is `first_crossing`, from site/src/rules/helpers.tests, but any full day would do here.
 const crossing = [
   ...busyDay, { unpack: "magnet" }, { unpack: "parasol" }, fixed("camel_talk", 13.75),
   { unpack: "grandpa" },

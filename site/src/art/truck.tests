@@ -1,6 +1,7 @@
 import json
 import test_tabs { BrowserTab, css, open_tab }
 import ../playing { resume }
+import ../rules/helpers { save_from, saves_along }
 import ../rules/logbook { Logbook }
 import ../rules/published { old_links }
 import ../rules/trip_code
@@ -49,7 +50,7 @@ test "the truck stays as the lost wheel left it, down to the last panel" {
 }
 
 test "the ski first shows beside its own line, and is still there after a reload" {
-  whole = trip_code.decode(ski_trip) else panic("the link can be read")
+  whole = save_from(ski_trip)
   tab = resume(Logbook { ..whole, answers: whole.answers[..3] })
   expect front_in(tab, ".today") == "nothing"
   tab.click("Use the planks")
@@ -79,7 +80,7 @@ fn front_told(tab: BrowserTab, words: Str, so_far: Str) -> Text {
 fn trips_that_lose_the_wheel() -> List<Logbook> {
   var found = Map<Text, Logbook>()
   for code in old_links().map(link => link.code) + ["16-hard_way-hard_way-give_up"] {
-    log = trip_code.decode(code) else panic("the link can be read")
+    log = save_from(code)
     episode = log.replay().episodes.first_where(it => it.trouble == :wheel) else continue
     found[if episode.answer is :remember(it) { it.flashback.name } else { "{episode.answer}" }] =
       log
@@ -94,14 +95,11 @@ test "every picture of the crossing has the front wheel that the words so far ha
   whole = each(trips_that_lose_the_wheel())
   tab = resume(Logbook { road: whole.road })
   var front = "wheel"
-  for count in 0..=whole.answers.size {
-    for has_driven_on in [false, true] {
-      save = Logbook { ..whole, answers: whole.answers[..count], has_driven_on }
-      tab.store(:local, "logbook", json.encode(save))
-      if save.replay().is_over() { continue }
-      front = front_told(tab, ".caption", front)
-      expect front_in(tab, "main") == front
-    }
+  for save in saves_along(whole) {
+    tab.store(:local, "logbook", json.encode(save))
+    if save.replay().is_over() { continue }
+    front = front_told(tab, ".caption", front)
+    expect front_in(tab, "main") == front
   }
 
   // In a comic, a panel's picture comes after its caption and before its last line.

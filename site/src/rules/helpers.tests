@@ -29,22 +29,26 @@ pub fn save_after(road: RoadNumber, answers: [Answer]) -> Logbook {
   save
 }
 
-// The first eleven answers of a three-star trip on road 1. Grandpa then clears the wedding.
+// The save of a trip that a link tells of.
+pub fn save_from(code: Str) -> Logbook { trip_code.decode(code) else panic("{code} is refused") }
+
+// A three-star trip on road 1. Every test that plays it, resumes it or opens its link uses this.
 pub const first_crossing: List<Answer> = [
   fixed(:planks, 9), fixed(:magnet, 10), :unpack(:goat), fixed(:gossip, 17, minute: 30),
   fixed(:rope, 11, minute: 15), fixed(:parasol, 12, minute: 30), :unpack(:planks), :unpack(:gossip),
-  :unpack(:magnet), :unpack(:parasol), fixed(:camel_talk, 13, minute: 45),
+  :unpack(:magnet), :unpack(:parasol), fixed(:camel_talk, 13, minute: 45), :unpack(:grandpa),
 ]
 
-// A published trip as it stood at each of its panels, both before and after driving on.
-pub fn panels_of(code: Str) -> List<Trip> {
-  whole = trip_code.decode(code) else panic("an old link can be read")
-  var panels = List<Trip>()
+pub fn first_crossing_code() -> Text { trip_code.encode(save_after(1, first_crossing)) }
+
+// The save as it stood after each of the trip's answers, both before and after driving on.
+pub fn saves_along(whole: Logbook) -> List<Logbook> {
+  var saves = List<Logbook>()
   for count in 0..=whole.answers.size {
     for has_driven_on in [false, true] {
-      panels.push(Logbook { ..whole, answers: whole.answers[..count], has_driven_on }.replay())
+      saves.push(Logbook { ..whole, answers: whole.answers[..count], has_driven_on })
     }
   }
 
-  panels
+  saves
 }

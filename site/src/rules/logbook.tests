@@ -1,11 +1,7 @@
-import ./memory { Memory }
+import ./helpers { fixed }
 
 test "the next trouble shows nothing until the player drives on" {
-  answers: List<Answer> = [
-    :remember(Memory { flashback: :planks, start: 540 }),
-    :hard_way,
-    :unpack(:goat),
-  ]
+  answers: List<Answer> = [fixed(:planks, 9), :hard_way, :unpack(:goat)]
   expect not Logbook { answers }.replay().day.lacks.has(:permit)
   expect Logbook { answers, has_driven_on: true }.replay().day.lacks.has(:permit)
 }
@@ -16,11 +12,7 @@ test "a forged answer is dropped, with all that follows it" {
 }
 
 test "a save is cut short at an errand that starts between quarter hours" {
-  answers: List<Answer> = [
-    :remember(Memory { flashback: :planks, start: 540 }),
-    :remember(Memory { flashback: :magnet, start: 601 }),
-  ]
-  forged = Logbook { answers }.replay()
+  forged = Logbook { answers: [fixed(:planks, 9), fixed(:magnet, 10, minute: 1)] }.replay()
   expect forged.episodes.size == 1 and forged.phase == :facing(:engine)
 }
 

@@ -4,7 +4,6 @@ import ./itinerary { can_be_lived, minutes_walked, plain_stops, plain_walk }
 import ./memory { Memory }
 import ./published { old_links }
 import ./town { Place, clock }
-import ./trip_code
 
 fn lunch_time(day: Day) -> Text {
   lunch = stops_with_lunch(day).first_where(stop => stop.activity is :lunch(_))
@@ -99,6 +98,5 @@ test "the model agrees about lunch on generated days" (picks: List<(Flashback, u
 }
 
 test "the model agrees about lunch on every old link" {
-  log = trip_code.decode(each(old_links()).code) else panic("an old link can be read")
-  expect_plain_lunch(log.replay().day)
+  expect_plain_lunch(each(old_links()).save().replay().day)
 }

@@ -1,4 +1,4 @@
-import ./helpers { first_crossing, fixed, panels_of, save_after }
+import ./helpers { first_crossing, fixed, save_after, saves_along }
 import ./published { old_links }
 
 fn could_remember(trip: Trip) -> List<List<Flashback>> {
@@ -63,7 +63,8 @@ fn expect_to_come_true(take played: Trip, listed: [Prospect], used: [Thing]) {
 }
 
 test "the outlook comes true, from every panel of every published trip" {
-  for panel in panels_of(each(old_links()).code) {
+  for save in saves_along(each(old_links()).save()) {
+    panel = save.replay()
     if panel.is_over() { continue }
     expect_to_come_true(panel, outlook(panel), [])
   }

@@ -3,6 +3,8 @@
 // or link, so edit the files only if that's a price you mean to pay.
 import ./day { budget, capacity }
 import ./flashbacks { Complication, Flashback }
+import ./helpers { first_crossing_code, save_from }
+import ./logbook { Logbook }
 import ./memory { time_step }
 import ./roads { road, road_count }
 import ./things { Thing }
@@ -18,6 +20,8 @@ const published_terms: Str = embed "published/terms.txt"
 const published_links: Str = embed "published/links.txt"
 
 pub data Link { stars: Int, code: Text }
+
+pub fn Link.save(self) -> Logbook { save_from(@code) }
 
 pub fn old_links() -> List<Link> {
   published_links.lines().map(line => {
@@ -85,7 +89,10 @@ test "every term stays as it was published" { expect_unchanged(current_terms(), 
 
 test "old links still tell of whole trips with the same stars, and are still written that way" {
   link = each(old_links())
-  log = trip_code.decode(link.code) else panic("{link.code} is refused")
-  expect log.replay().stars() == link.stars
-  expect trip_code.encode(log) == link.code
+  expect link.save().replay().stars() == link.stars
+  expect trip_code.encode(link.save()) == link.code
+}
+
+test "the tests' first crossing is the three-star trip that was published for road 1" {
+  expect old_links()[0] == Link { stars: 3, code: first_crossing_code() }
 }

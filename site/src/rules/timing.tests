@@ -1,4 +1,4 @@
-import ./helpers { day_with, fixed, panels_of, save_after }
+import ./helpers { day_with, fixed, save_after, saves_along }
 import ./published { old_links }
 import ./town { at }
 
@@ -41,9 +41,9 @@ test "a flashback that doesn't fit has no times, and so no best one" {
 }
 
 test "fixing a flashback stops just those that it said it would, on every published trip" {
-  panels = panels_of(each(old_links()).code)
-  for i in 1..panels.size {
-    (was, now) = (panels[i - 1].day, panels[i].day)
+  days = saves_along(each(old_links()).save()).map(save => save.replay().day)
+  for i in 1..days.size {
+    (was, now) = (days[i - 1], days[i])
     chosen = now.memories.get(was.memories.size) else continue
     all = timings(was, chosen.flashback)
     told = losses(timing_at(all, chosen.start), all)

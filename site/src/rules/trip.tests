@@ -1,8 +1,4 @@
-import ./town { at }
-
-fn remember(flashback: Flashback, hour: Int) -> Answer {
-  :remember(Memory { flashback, start: at(hour) })
-}
+import ./helpers { fixed }
 
 fn played(road: [Trouble], answers: [Answer]) -> Trip {
   var trip = Trip(road)
@@ -16,20 +12,20 @@ fn played(road: [Trouble], answers: [Answer]) -> Trip {
 
 test "meeting a trouble shows that the obvious thing is missing" {
   trip = Trip([:soft_sand])
-  expect trip.day.lacks == [:shovel] and not trip.allows(remember(:shovel, 10))
+  expect trip.day.lacks == [:shovel] and not trip.allows(fixed(:shovel, 10))
   expect trip.offers(:soft_sand) == [:planks, :baguette, :camel_talk]
 }
 
 test "what was packed for one trouble is free for the next" {
-  trip = played([:soft_sand, :gorge, :camel], [remember(:planks, 9)])
+  trip = played([:soft_sand, :gorge, :camel], [fixed(:planks, 9)])
   expect trip.day.lacks == [:shovel] and trip.at_hand(:gorge) == [:planks]
   expect trip.allows(:unpack(:planks)) and not trip.allows(:hard_way)
   expect not trip.allows(:unpack(:goat)) and not trip.allows(:unpack(:rope))
 }
 
 test "a thing can only be unpacked once, and isn't called missing afterward" {
-  var trip = played([:soft_sand, :gorge, :dune], [remember(:planks, 9), :unpack(:planks)])
-  expect not trip.allows(:unpack(:planks)) and not trip.allows(remember(:planks, 14))
+  var trip = played([:soft_sand, :gorge, :dune], [fixed(:planks, 9), :unpack(:planks)])
+  expect not trip.allows(:unpack(:planks)) and not trip.allows(fixed(:planks, 14))
   expect trip.answer(:hard_way)
   expect trip.day.lacks == [:shovel, :compass, :permit]
 }
@@ -57,14 +53,14 @@ test "a trouble is answered once" {
 }
 
 test "a pursuer catches up after two more troubles, or else at the end of the road" {
-  expect played([:hermit, :dune, :gorge, :film], [remember(:cake, 9)]).ahead
+  expect played([:hermit, :dune, :gorge, :film], [fixed(:cake, 9)]).ahead
     == [:dune, :gorge, :bees, :film]
-  expect played([:boulder], [remember(:shovel, 10)]).phase == :facing(:mayor)
-  expect played([:boulder], [remember(:rope, 10)]).phase == :arrived
+  expect played([:boulder], [fixed(:shovel, 10)]).phase == :facing(:mayor)
+  expect played([:boulder], [fixed(:rope, 10)]).phase == :arrived
 }
 
 test "each time that the crew takes the hard way costs a star" {
-  expect played([:boulder], [remember(:rope, 10)]).stars() == 3
+  expect played([:boulder], [fixed(:rope, 10)]).stars() == 3
   expect played([:boulder], [:hard_way]).stars() == 2
   expect played([:boulder, :camel], [:hard_way, :hard_way]).stars() == 1
 }

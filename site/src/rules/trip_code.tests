@@ -1,4 +1,5 @@
 import random
+import ./helpers { first_crossing_code }
 import ./trip { Trip }
 
 fn every_answer(trip: Trip) -> List<Answer> {
@@ -45,9 +46,8 @@ test "a code is refused if it's garbled, cut short, too long or against the rule
 }
 
 test "a code is refused if an errand starts between quarter hours" {
-  code =
-    "1-planks.540-magnet.600-goat-gossip.1050-rope.675-parasol.750-planks-gossip-magnet-parasol"
-  expect decode("{code}-camel_talk.825-grandpa") is not none
-  expect decode("{code}-camel_talk.826-grandpa") is none
-  expect decode("{code}-camel_talk.840-grandpa") is not none
+  code = first_crossing_code()
+  expect decode(code) is not none
+  expect decode(code.replace("camel_talk.825", "camel_talk.826")) is none
+  expect decode(code.replace("camel_talk.825", "camel_talk.840")) is not none
 }

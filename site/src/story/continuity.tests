@@ -5,7 +5,6 @@ import ../rules/published { old_links }
 import ../rules/roads
 import ../rules/things { Thing }
 import ../rules/trip { Episode, Trip }
-import ../rules/trip_code
 import ../rules/troubles { Trouble }
 import ../rules/day { Day }
 import ./road_lines
@@ -108,7 +107,7 @@ test "a trouble's fixed lines tell of no lack, and name nothing that might not b
 }
 
 test "at each panel of a trip, the lacks that have been told of are those that are recorded" {
-  log = trip_code.decode(each(old_links()).code) else panic("an old link can be read")
+  log = each(old_links()).save()
   var played = Trip(roads.road(log.road)), story = ""
   for answer in log.answers {
     trouble = played.ahead[0]

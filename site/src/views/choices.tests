@@ -1,11 +1,10 @@
 import test_tabs { BrowserTab, css }
 import ../playing { resume, set_out }
-import ../rules/helpers { first_crossing, save_after }
-import ../rules/memory { Memory }
+import ../rules/helpers { first_crossing, fixed, save_after }
 
 test "the hard way doesn't say that a used-up thing will be missing" {
   var played = Trip([:soft_sand, :gorge, :dune])
-  for answer in [Answer.remember(Memory { flashback: :planks, start: 540 }), :unpack(:planks)] {
+  for answer in [fixed(:planks, 9), :unpack(:planks)] {
     expect played.answer(answer)
     played.drive_on()
   }

@@ -1,6 +1,6 @@
 import test_tabs { BrowserTab, css, open_tab }
 import ../playing { cross, remember, set_out }
-import ../rules/published { old_links }
+import ../rules/helpers { first_crossing_code }
 import ../rules/things { Thing }
 
 with test_tabs
@@ -13,7 +13,7 @@ fn drawn_with_crew(tab: BrowserTab, stop: Int) -> List<Thing> {
 }
 
 test "the crew comes to each stop with what they've picked up, and more worn for it" {
-  tab = open_tab("/?comic={old_links()[0].code}")
+  tab = open_tab("/?comic={first_crossing_code()}")
   expect drawn_with_crew(tab, 1).is_empty()
   expect drawn_with_crew(tab, 3) == [:planks, :magnet, :goat]
   expect tab.name_of(css("{stop_panel(3)} svg"))
@@ -111,7 +111,7 @@ test "the sandwich stays inside its half hour on a small phone's day bar" {
 test "a trip has the same lunch on its own last page as from its link" {
   own = set_out()
   cross(own)
-  friend = open_tab("/?comic={old_links()[0].code}", browser: "phone")
+  friend = open_tab("/?comic={first_crossing_code()}", browser: "phone")
   expect friend.texts(css(".panel")) == own.texts(css(".panel"))
   for tab in [own, friend] {
     expect_lunch(tab, 6, "16:30", "Grandpa woke up for the pickle.")

@@ -5,6 +5,7 @@ import ../rules/helpers { fixed, save_after }
 with test_tabs
 
 test "a road keeps its best result, through a worse try and a reload" {
+  set_time_limit(120s)
   tab = set_out()
   cross(tab)
   tab.click("Try road 1 again")

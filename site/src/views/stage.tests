@@ -1,10 +1,10 @@
 import test_tabs { BrowserTab, css }
 import ../playing { resume, saved_in, set_out }
 import ../rules/flashbacks { Flashback }
+import ../rules/helpers { first_crossing_code, saves_along }
 import ../rules/logbook { Logbook }
 import ../rules/published { old_links }
 import ../rules/things { Thing }
-import ../rules/trip_code
 import ../story/continuity { lacks_told, recorded_lacks }
 
 with test_tabs
@@ -62,11 +62,10 @@ fn expect_only_binding_lacks(tab: BrowserTab) {
 
 fn save_that_offers(flashback: Flashback) -> Logbook {
   for link in old_links() {
-    whole = trip_code.decode(link.code) else panic("an old link can be read")
-    for count in 0..whole.answers.size {
-      save = Logbook { ..whole, answers: whole.answers[..count] }
+    for save in saves_along(link.save()) {
+      if not save.has_driven_on { continue }
       played = save.replay()
-      if played.offers(played.ahead[0]).has(flashback) { return save }
+      if played.phase is :facing(trouble) and played.offers(trouble).has(flashback) { return save }
     }
   }
 
@@ -84,7 +83,7 @@ test "any lack that the page shows is binding, whether a flashback is dropped or
 }
 
 test "the comic crosses out what a fixed flashback left us without" {
-  tab = test_tabs.open_tab("/?comic={old_links()[0].code}")
+  tab = test_tabs.open_tab("/?comic={first_crossing_code()}")
   expect lacks_drawn(tab) == [:compass]
 }
 
