@@ -1,5 +1,5 @@
 import test_tabs { BrowserTab, css, open_tab }
-import ./playing { cross, remember, resume, saved_in, set_out }
+import ./playing { Screen, cross, remember, saved_in, set_out, try_each_control }
 import ./rules/helpers { first_crossing, save_after }
 import ./rules/published { old_links }
 
@@ -69,22 +69,6 @@ test "a trip can be played to its end when nothing can be saved" {
   expect tab.is_visible("We thought of everything!") and not tab.is_visible(catching_up)
 }
 
-// Presses each control that's in `area`, starting from the same save every time. Two of the
-// roads stand for all 40.
-fn expect_warnings(save: Logbook, address: Str, area: Str, warning: Str) {
-  controls = "{area} :is(a, button):not(.roads > :nth-child(n + 3))"
-  for index in 0..Int.max_value() {
-    tab = resume(save, address: address)
-    if area == "dialog" { tab.click("Road {save.road} of 40") }
-    label = tab.texts(css(controls)).get(index) else return
-    was_warned = tab.has_text(css(area), warning)
-    tab.click(css(controls, text: label))
-    kept = saved_in(tab).answers
-    expect was_warned or kept[..min(kept.size, save.answers.size)] == save.answers
-    tab.close()
-  }
-}
-
 test "no control erases a trip or its comics without a warning beside it" {
   set_time_limit(120s)
   arrived = save_after(1, first_crossing)
@@ -95,5 +79,11 @@ test "no control erases a trip or its comics without a warning beside it" {
     (arrived, "erases your comics"),
   )
   address = each("/", "/?comic=1-hard_way-hard_way-give_up", "/?comic=garbled")
-  expect_warnings(save, address, each("main", "dialog"), warning)
+  (area, steps): (Text, List<Text>) = each(("main", []), ("dialog", ["Road {save.road} of 40"]))
+  try_each_control(Screen { save, address, steps, area }, (tab, control) => {
+    was_warned = tab.has_text(css(area), warning)
+    tab.click(control)
+    kept = saved_in(tab).answers
+    expect was_warned or kept[..min(kept.size, save.answers.size)] == save.answers
+  })
 }

@@ -1,13 +1,10 @@
 // Pressing a control twice never makes a choice that the player didn't point at or move to.
 import test_tabs { BrowserTab, css, wait }
-import ./playing { resume }
+import ./playing { Screen, resume, try_each_control }
 import ./rules/helpers { first_crossing, fixed, save_after }
 import ./rules/logbook { Logbook }
 
 with test_tabs
-
-// The steps are the buttons to press once the save has opened.
-data Screen { save: Logbook, address: Text = "/", steps: List<Text> = [] }
 
 fn screens() -> List<Screen> {
   under_way = save_after(1, first_crossing[..2])
@@ -20,27 +17,21 @@ fn screens() -> List<Screen> {
     Screen { save: under_way },
     Screen { save: under_way, steps: ["Studied conversational Camel", "Later"] },
     Screen { save: under_way, steps: ["Use the goat"] },
-    Screen { save: under_way, steps: ["How to play"] },
-    Screen { save: under_way, steps: ["Road 1 of 40"] },
-    Screen { save: save_after(1, [fixed(:planks, 9)]), steps: ["Do it the hard way"] },
+    Screen { save: under_way, steps: ["How to play"], area: "dialog" },
+    Screen { save: under_way, steps: ["Road 1 of 40"], area: "dialog" },
+    Screen {
+      save: save_after(1, [fixed(:planks, 9)]),
+      steps: ["Do it the hard way"],
+      area: "dialog",
+    },
     Screen { save: out_of_patience },
-    Screen { save: out_of_patience, steps: ["Give up"] },
+    Screen { save: out_of_patience, steps: ["Give up"], area: "dialog" },
     Screen { save: at_the_end },
     Screen { save: stranded },
     Screen { save: stranded, address: link },
     Screen { save: under_way, address: link },
     Screen { save: stranded, address: "/?comic=garbled" },
   ]
-}
-
-fn open(screen: Screen) -> BrowserTab {
-  tab = resume(screen.save, address: screen.address)
-  for step in screen.steps { tab.click(step) }
-  tab
-}
-
-fn area_in_reach(tab: BrowserTab) -> Text {
-  if tab.count(css("dialog")) > 0 { "dialog" } else { "html" }
 }
 
 // The diary has any flashback that's being timed, as well as those that are saved.
@@ -50,23 +41,15 @@ fn choices_made(tab: BrowserTab) -> (Text?, List<Text>) {
 
 test "a second Enter or Space chooses nothing more, on any control of any screen" {
   set_time_limit(120s)
-  screen = each(screens())
-  for index in 0..Int.max_value() {
-    tab = open(screen)
-
-    // Two of the roads stand for all 40, and the time's arrows are meant to be pressed again.
-    controls = "{area_in_reach(tab)} :is(a, button):not(.roads > :nth-child(n + 3), .stepper *)"
-    label = tab.texts(css(controls)).get(index) else return
-    tab.press_in(css(controls, text: label), "enter")
+  try_each_control(each(screens()), (tab, control) => {
+    tab.press_in(control, "enter")
     once = choices_made(tab)
     wait(2s)
     for key in ["space", "enter"] {
       tab.press(key)
       expect choices_made(tab) == once
     }
-
-    tab.close()
-  }
+  })
 }
 
 test "the list of roads never opens with a road under the button that opened it" {
@@ -89,6 +72,11 @@ table Pointer | pause: Duration | drift: F64 {
 fn scrolled_to(tab: BrowserTab, target: Str) -> test_tabs.BoundingBox {
   tab.point_at(target, 20.0, tab.bounding_box(target).height - 10.0)
   tab.bounding_box(target)
+}
+
+// An open dialog puts the rest of the page out of reach.
+fn area_in_reach(tab: BrowserTab) -> Text {
+  if tab.count(css("dialog")) > 0 { "dialog" } else { "html" }
 }
 
 // This presses whatever is at that point of the window.

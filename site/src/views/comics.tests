@@ -1,5 +1,5 @@
 import test_tabs { BrowserTab, css, open_tab }
-import ../playing { cross, remember, set_out }
+import ../playing { cross, day_bar_times, remember, set_out }
 import ../rules/helpers { first_crossing_code }
 import ../rules/things { Thing }
 
@@ -83,22 +83,10 @@ test "lunch takes its place by the clock, and the last panel counts its walks an
     == ["20:00. We had walked for 2 h 30 min, spent 8 coins and filled 7 crates."]
 }
 
-// The times of day that each of these covers on the comic's day bar.
-fn stretches(tab: BrowserTab, selector: Str) -> List<Text> {
-  bar = tab.bounding_box(css(".day-bar"))
-  tab.bounding_boxes(css(".day-bar {selector}"))
-    .map(box => "{time_at(bar, box.x)}-{time_at(bar, box.x + box.width)}")
-}
-
-fn time_at(bar: test_tabs.BoundingBox, x: F64) -> Text {
-  quarters = (48.0 * (x - bar.x) / bar.width).round().to_int() else panic("the bar has no width")
-  clock(day_start + 15 * quarters)
-}
-
 test "the comic's day bar shows lunch and its walks" {
   tab = open_tab("/?comic={noon_lunch}")
-  expect stretches(tab, ".visit:has(.lunch)") == ["12:00-12:30"]
-  expect stretches(tab, ".walk")
+  expect day_bar_times(tab, ".visit:has(.lunch)") == ["12:00-12:30"]
+  expect day_bar_times(tab, ".walk")
     == ["8:45-9:00", "10:45-11:00", "11:45-12:00", "14:30-15:00", "16:30-17:00", "19:00-19:45"]
 }
 
@@ -125,7 +113,7 @@ test "lunch can follow an errand at the café, with no walk to it" {
   answers = "cake.525-cake-permit.600-ice.750-hard_way-magnet.885-hard_way-penguin-give_up"
   tab = open_tab("/?comic=18-{answers}")
   expect_lunch(tab, 4, "13:15", "Somebody asked the penguin for the bill.")
-  expect stretches(tab, ".walk")
+  expect day_bar_times(tab, ".walk")
     == ["8:15-8:45", "9:45-10:00", "12:00-12:30", "14:15-14:45", "17:00-17:30", "18:30-18:45"]
   expect last_caption(tab)
     == ["20:00. We had walked for 2 h 30 min, spent 12 coins and filled 7 crates."]

@@ -1,5 +1,5 @@
 import test_tabs { css }
-import ../playing { remember, resume, set_out }
+import ../playing { day_bar_times, remember, resume, set_out }
 import ../rules/helpers { fixed, save_after }
 
 with test_tabs
@@ -114,19 +114,9 @@ test "the bar draws the walks and the green gaps to scale" {
   tab = set_out()
   tab.click("Studied conversational Camel")
   tab.type("Time", "15:00–17:00")
-  expect hours_covered(tab, ".walk") == [(14, 15), (17, 18)]
-  gaps = hours_covered(tab, ".gap")
-  expect gaps.first() == some((13, 15)) and gaps.last() == some((16, 18))
-}
-
-fn hours_covered(tab: test_tabs.BrowserTab, selector: Str) -> List<(Int, Int)> {
-  bar = tab.bounding_box(css(".day-bar"))
-  tab.bounding_boxes(css(selector))
-    .map(box => (hour_at(bar, box.x), hour_at(bar, box.x + box.width)))
-}
-
-fn hour_at(bar: test_tabs.BoundingBox, x: F64) -> Int {
-  (8.0 + 12.0 * (x - bar.x) / bar.width).round().to_int() else panic("the bar has no width")
+  expect day_bar_times(tab, ".walk") == ["14:00-15:00", "17:00-18:00"]
+  gaps = day_bar_times(tab, ".gap")
+  expect gaps.first() == "13:00-15:00" and gaps.last() == "16:00-18:00"
 }
 
 fn shut_out(tab: test_tabs.BrowserTab) -> List<Text> { tab.texts(css(".planner [role=status]")) }
