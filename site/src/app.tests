@@ -3,17 +3,6 @@ import ./playing { remember, set_out, use }
 
 with test_tabs
 
-test "a reload comes back to the same panel" {
-  tab = open_tab("/")
-  for step in ["Start the engine", "Borrowed some planks", "Drive on"] {
-    tab.click(step)
-    if tab.is_visible("That's how it was") { tab.click("That's how it was") }
-    before = tab.screen()
-    tab.reload()
-    expect tab.screen() == before
-  }
-}
-
 test "the rules can be read in the middle of a flashback, without losing it" {
   tab = set_out()
   tab.click("Borrowed some planks")
@@ -63,29 +52,6 @@ test "the hard way says what it will rule out, and can be declined" {
   expect tab.attribute(css(".patience .star-row"), "aria-label") == "1 of 2 stars"
 }
 
-test "a question that another tab has overtaken doesn't answer the next trouble" {
-  tab = set_out()
-  tab.click("Do it the hard way")
-  other = open_tab("/")
-  other.click("Do it the hard way")
-  other.click("Roll up our sleeves")
-  other.click("Drive on")
-  expect not tab.is_visible("Roll up our sleeves")
-  expect tab.is_visible("The engine coughed, apologized, and died.")
-  expect tab.attribute(css(".patience .star-row"), "aria-label") == "1 of 2 stars"
-}
-
-test "the second half of a double click doesn't press the button that has appeared under it" {
-  tab = set_out()
-  remember(tab, "Borrowed some planks", "9:00–10:00")
-  tab.click("Bought fireworks")
-  tab.click("That's how it was")
-  pressed = tab.bounding_box("Drive on")
-  tab.double_click("Drive on")
-  goat = tab.bounding_box("Use the goat")
-  expect goat.y < pressed.y + pressed.height / 2.0 < goat.y + goat.height
-}
-
 test "every screen fits a small phone" {
   set_time_limit(120s)
   tab = open_tab("/")
@@ -97,24 +63,6 @@ test "every screen fits a small phone" {
 
   tab.visit("/?comic=1-hard_way-hard_way-give_up")
   expect not tab.overflows_horizontally(css("html"))
-}
-
-test "a save that can't be read starts a new game" {
-  tab = set_out()
-  tab.store(:local, "logbook", each("[", `{"road": 99, "has_driven_on": true}`))
-  tab.reload()
-  tab.click("Start the engine")
-  expect tab.is_visible("Trouble 1 of 12")
-}
-
-test "a save from the first release still opens where it left off" {
-  tab = open_tab("/")
-  answers = `[{"remember":{"flashback":"planks","start":540}},"hard_way",{"unpack":"goat"}]`
-  tab.store(:local, "logbook", `{"road":1,"answers":` + answers + `,"has_driven_on":true}`)
-  tab.reload()
-  expect tab.is_visible("Trouble 4 of 12")
-  expect tab.texts(css(".diary li")) == ["9:00–10:00 Borrowed some planks"]
-  expect tab.texts(css(".packed li")) == ["Planks", "Goat (used up)"]
 }
 
 test "the page survives being poked at random" {

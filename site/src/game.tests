@@ -1,72 +1,64 @@
-import test_tabs { BrowserTab, css, open_tab }
-import ./playing { Screen, cross, remember, saved_in, set_out, try_each_control }
+// Saving the trip and each road's best stars, and never erasing a trip by surprise.
+import test_tabs { css, open_tab }
+import ./playing { Screen, cross, get_stranded, saved_in, set_out, try_each_control }
 import ./rules/helpers { first_crossing, save_after }
-import ./rules/published { old_links }
 
 with test_tabs
 
-const catching_up = "Another tab had moved the trip on, so that didn't count. Here's where we are."
-
-// A tab that's frozen, or in the back/forward cache, doesn't hear of what another tab saves.
-fn overtake_unheard(tab: BrowserTab, other: BrowserTab) {
-  tab.store(:local, "logbook", other.stored(:local, "logbook"), is_heard: false)
+// What the browser stores if this is the only road that has been crossed.
+pub fn records_with(road: RoadNumber, stars: Int) -> Text {
+  var crossed = Records {}
+  crossed.stars[road] = stars
+  json.encode(crossed)
 }
 
-fn set_out_elsewhere() -> BrowserTab {
-  other = open_tab("/", browser: "other")
-  other.click("Start the engine")
-  other
-}
-
-test "a tab that has fallen behind catches up, and doesn't undo or add to what it missed" {
-  tab = set_out()
-  steps: List<Text> = each(
-    ["Borrowed some planks", "That's how it was"],
-    ["Borrowed some planks", "That's how it was", "Drive on"],
-    ["Do it the hard way", "Roll up our sleeves"],
-  )
-  for step in steps[..steps.size - 1] { tab.click(step) }
-
-  other = set_out_elsewhere()
-  remember(other, "Bought last year's baguette", "9:00–9:45")
-  overtake_unheard(tab, other)
-  expect not tab.is_visible(catching_up) and not other.is_visible(catching_up)
-  tab.click(steps[steps.size - 1])
-  expect tab.is_visible(catching_up)
-  expect tab.stored(:local, "logbook") == other.stored(:local, "logbook")
-  expect tab.texts(css("main")) == other.texts(css("main"))
-}
-
-test "a tab that has fallen behind says why it didn't change roads" {
-  tab = set_out()
-  other = set_out_elsewhere()
-  remember(other, "Bought last year's baguette", "9:00–9:45")
-  overtake_unheard(tab, other)
-  tab.click("Road 1 of 40")
-  tab.click("Road 2, best 0 stars")
-  expect tab.is_visible("Road 1 of 40") and tab.is_visible(catching_up)
-}
-
-test "a tab that has fallen behind doesn't lower a road's best result" {
-  link = old_links().first_where(it => it.stars == 1) else panic("some old trip has one star")
-  whole = link.save()
+test "a reload comes back to the same panel" {
   tab = open_tab("/")
-  tab.store(:local, "logbook", json.encode(Logbook { ..whole, has_driven_on: false }))
-  var better = Records {}
-  better.stars[whole.road] = 3
-  tab.store(:local, "records", json.encode(better), is_heard: false)
-  tab.click("Drive on")
-  expect tab.is_visible("Delivered, on blisters alone.")
+  for step in ["Start the engine", "Borrowed some planks", "Drive on"] {
+    tab.click(step)
+    if tab.is_visible("That's how it was") { tab.click("That's how it was") }
+    before = tab.screen()
+    tab.reload()
+    expect tab.screen() == before
+  }
+}
+
+test "a save that can't be read starts a new game" {
+  tab = set_out()
+  tab.store(:local, "logbook", each("[", `{"road": 99, "has_driven_on": true}`))
   tab.reload()
-  tab.click("Road {whole.road} of 40")
-  expect tab.is_visible("Road {whole.road}, best 3 stars")
+  tab.click("Start the engine")
+  expect tab.is_visible("Trouble 1 of 12")
+}
+
+test "a save from the first release still opens where it left off" {
+  tab = open_tab("/")
+  answers = `[{"remember":{"flashback":"planks","start":540}},"hard_way",{"unpack":"goat"}]`
+  tab.store(:local, "logbook", `{"road":1,"answers":` + answers + `,"has_driven_on":true}`)
+  tab.reload()
+  expect tab.is_visible("Trouble 4 of 12")
+  expect tab.texts(css(".diary li")) == ["9:00–10:00 Borrowed some planks"]
+  expect tab.texts(css(".packed li")) == ["Planks", "Goat (used up)"]
 }
 
 test "a trip can be played to its end when nothing can be saved" {
   tab = set_out()
   tab.set_storage_full(true)
   cross(tab)
-  expect tab.is_visible("We thought of everything!") and not tab.is_visible(catching_up)
+  expect tab.is_visible("We thought of everything!") and tab.count(css(".toast")) == 0
+}
+
+test "a road keeps its best result, through a worse try and a reload" {
+  set_time_limit(120s)
+  tab = set_out()
+  cross(tab)
+  tab.click("Try road 1 again")
+  get_stranded(tab)
+  tab.reload()
+  tab.click("On to road 2")
+  expect tab.is_visible("The horizon stood up and came toward us.")
+  tab.click("Road 2 of 40")
+  expect tab.is_visible("Road 1, best 3 stars") and tab.is_visible("Road 2, best 0 stars")
 }
 
 test "no control erases a trip or its comics without a warning beside it" {

@@ -1,6 +1,6 @@
 // Pressing a control twice never makes a choice that the player didn't point at or move to.
 import test_tabs { BrowserTab, css, wait }
-import ./playing { Screen, resume, try_each_control }
+import ./playing { Screen, get_stranded, remember, resume, set_out, try_each_control }
 import ./rules/helpers { first_crossing, fixed, save_after }
 import ./rules/logbook { Logbook }
 
@@ -52,6 +52,28 @@ test "a second Enter or Space chooses nothing more, on any control of any screen
   })
 }
 
+test "pressing the road button twice keeps the trip, however soon or late" {
+  tab = resume(save_after(8, [fixed(:magnet, 9)]))
+  before = tab.screen()
+  key = each("enter", "space")
+  tab.press_in("Road 8 of 40", key)
+  wait(each(100ms, 2s))
+  tab.press(key)
+  expect tab.is_visible("Road 8 of 40")
+  expect tab.is_visible("There was one boulder in four hundred miles, and here it was.")
+  expect tab.texts(css(".diary li")) == ["9:00–10:00 Haggled for a giant magnet"]
+  tab.reload()
+  expect tab.screen() == before
+}
+
+test "pressing the road button twice keeps the comics" {
+  tab = set_out()
+  get_stranded(tab)
+  tab.press_in("Road 1 of 40", "enter")
+  tab.press("enter")
+  expect tab.count(css(".comic")) == 2
+}
+
 test "the list of roads never opens with a road under the button that opened it" {
   tab = resume(save_after(1, first_crossing[..2]))
   (width, height) = each((320, 256), (320, 568), (568, 320), (390, 768), (1024, 400), (1280, 800))
@@ -59,6 +81,37 @@ test "the list of roads never opens with a road under the button that opened it"
   button = tab.bounding_box("Road 1 of 40")
   tab.click("Road 1 of 40")
   expect not tab.bounding_box(css(".roads")).overlaps(button)
+}
+
+test "the second half of a double click doesn't press the button that has appeared under it" {
+  tab = set_out()
+  remember(tab, "Borrowed some planks", "9:00–10:00")
+  tab.click("Bought fireworks")
+  tab.click("That's how it was")
+  pressed = tab.bounding_box("Drive on")
+  tab.double_click("Drive on")
+  goat = tab.bounding_box("Use the goat")
+  expect goat.y < pressed.y + pressed.height / 2.0 < goat.y + goat.height
+}
+
+test "a double click opens an offer at its earliest time, and the day bar still moves it" {
+  tab = set_out()
+  (width, height) = each((390, 768), (1024, 768), (1280, 800))
+  tab.resize(width, height)
+  saved = tab.stored(:local, "logbook")
+  offer = "Bought last year's baguette"
+  box = tab.bounding_box(offer)
+  tab.point_at(offer, box.width / 2.0, box.height * each(0.1, 0.5, 0.9))
+  tab.double_click(offer)
+  expect tab.texts(css(".diary .draft")) == ["8:30–9:15 {offer}"]
+  expect tab.stored(:local, "logbook") == saved
+
+  wait(1s)
+  bar = css(".planner .day-bar")
+  tab.point_at(bar, tab.bounding_box(bar).width - 2.0, 20.0)
+  tab.pointer_down()
+  tab.pointer_up()
+  expect tab.texts(css(".diary .draft")) == ["11:15–12:00 {offer}"]
 }
 
 // A mouse holds still through a double click, even a slow one, and a finger lands a little apart.

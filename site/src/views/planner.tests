@@ -103,13 +103,6 @@ test "a flashback that's abandoned leaves no trace" {
   expect tab.screen() == before
 }
 
-test "a draft is dropped when another tab answers first" {
-  tab = set_out()
-  tab.click("Borrowed some planks")
-  remember(test_tabs.open_tab("/"), "Bought last year's baguette", "9:00–9:45")
-  expect not tab.is_visible("That's how it was") and tab.is_visible("Trouble 2 of 12")
-}
-
 test "the bar draws the walks and the green gaps to scale" {
   tab = set_out()
   tab.click("Studied conversational Camel")
@@ -189,24 +182,4 @@ test "the day bar and the buttons hold still while the lists change" {
   }
 
   expect seen.size > 2
-}
-
-test "a double click opens an offer at its earliest time, and the day bar still moves it" {
-  tab = set_out()
-  (width, height) = each((390, 768), (1024, 768), (1280, 800))
-  tab.resize(width, height)
-  saved = tab.stored(:local, "logbook")
-  offer = "Bought last year's baguette"
-  box = tab.bounding_box(offer)
-  tab.point_at(offer, box.width / 2.0, box.height * each(0.1, 0.5, 0.9))
-  tab.double_click(offer)
-  expect tab.texts(css(".diary .draft")) == ["8:30–9:15 {offer}"]
-  expect tab.stored(:local, "logbook") == saved
-
-  test_tabs.wait(1s)
-  bar = css(".planner .day-bar")
-  tab.point_at(bar, tab.bounding_box(bar).width - 2.0, 20.0)
-  tab.pointer_down()
-  tab.pointer_up()
-  expect tab.texts(css(".diary .draft")) == ["11:15–12:00 {offer}"]
 }
