@@ -1,6 +1,6 @@
 import json
 import test_tabs { BrowserTab, css, open_tab }
-import ../playing { resume }
+import ../playing { get_stranded, resume, set_out }
 import ../rules/helpers { save_from, saves_along }
 import ../rules/logbook { Logbook }
 import ../rules/published { old_links }
@@ -112,4 +112,11 @@ test "every picture of the crossing has the front wheel that the words so far ha
       front = front_told(reader, "{panel} .ending", front)
     }
   }
+}
+
+test "a tarp hides the unremembered cargo until the trip is over" {
+  tab = set_out()
+  expect tab.count(css(".tarp")) == 1
+  get_stranded(tab)
+  expect tab.count(css(".tarp")) == 0
 }

@@ -47,7 +47,7 @@ test "the guest is whoever joined last by the clock, and not whoever was remembe
     == [:errand(:planks), :errand(:parasol), :lunch(:grandpa), :errand(:ice)]
 }
 
-// A plain model of the ticket. It tries each time by living through the whole day with lunch in it.
+// A plain model of lunch's rules. It tries each time by living through the whole day with lunch in.
 fn plain_route(memories: [Memory]) -> List<Stop> {
   errands = plain_stops(memories)
   if errands.is_empty() or errands.any(stop => stop.activity == :errand(:engine_lore)) {

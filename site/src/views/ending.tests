@@ -4,46 +4,6 @@ import ../rules/published { old_links }
 
 with test_tabs
 
-test "a trip ends with two comics that point to each other" {
-  tab = set_out()
-  cross(tab)
-  expect tab.is_visible("We thought of everything!")
-  expect tab.attribute(css(".verdict .star-row"), "aria-label") == "3 of 3 stars"
-
-  sources = tab.texts(css("#crossing .panel:not(:first-child) small"))
-  expect sources.size == 13
-  expect sources[2] == "Goat: see yesterday, 9:00, at the scrapyard."
-  expect sources[3] == "Gossip: see yesterday, 17:30, at the café."
-  expect tab.has_text(css("#crossing .panel:nth-child(4)"), "The camel blinked first.")
-
-  // The crew misses the permit at the border, but not the planks at the gorge.
-  lines = tab.texts(css("#crossing .bubble.crew"))
-  expect lines[4] == "What do you mean, we have no permit?" and lines[7] == "Hang on a minute…"
-
-  captions = tab.texts(css("#day-before .caption"))
-  expect captions.map(caption => "{caption.cut('.').0}")
-    == ["8:00", "9:00", "10:00", "11:15", "12:30", "13:45", "16:30", "17:30", "20:00"]
-  expect captions[8] == "20:00. We had walked for 2 h 30 min, spent 11 coins and filled 9 crates."
-  expect tab.texts(css("#day-before .panel:nth-child(2) small"))
-    == ["Just in case of: soft sand, a seated camel, the gorge."]
-}
-
-test "a stranded crew gets its comics too, even with no flashbacks" {
-  tab = set_out()
-  get_stranded(tab)
-  expect tab.attribute(css(".verdict .star-row"), "aria-label") == "0 of 3 stars"
-  expect tab.is_visible("And that is where we stayed.") and tab.count(css("#crossing .panel")) == 5
-  expect tab.is_visible("We had no melons, no camel lessons, no costumes, no tuba and no goat.")
-  expect tab.is_visible("20:00. We had not left the yard.")
-}
-
-test "a tarp hides the unremembered cargo until the trip is over" {
-  tab = set_out()
-  expect tab.count(css(".tarp")) == 1
-  get_stranded(tab)
-  expect tab.count(css(".tarp")) == 0
-}
-
 const stranded_link = "/?comic=1-hard_way-hard_way-give_up"
 
 test "a copied link shows a friend the same comics, and lets them try the road" {

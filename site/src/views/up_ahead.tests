@@ -1,5 +1,5 @@
 import test_tabs { BrowserTab, css }
-import ../playing { resume, set_out }
+import ../playing { remember, resume, set_out, use }
 import ../rules/helpers { first_crossing, fixed, save_after }
 
 with test_tabs
@@ -34,6 +34,16 @@ test "what the road will have shown to be missing is left out, without a word of
     "A boulder Could still remember Rope Stale baguette",
   ]
   expect tab.texts(css(".lacks li")) == ["No compass"]
+}
+
+test "a pursuer joins the road ahead" {
+  tab = set_out()
+  remember(tab, "Borrowed some planks", "14:00–15:00")
+  remember(tab, "Bought fireworks", "12:00–12:45")
+  use(tab, "goat")
+  remember(tab, "Ordered a honey cake", "9:00–10:00")
+  expect tab.is_visible("Trouble 5 of 13")
+  expect tab.texts(css(".up-ahead h3")) == ["A sunburnt hermit", "The bees", "The gorge"]
 }
 
 test "a draft's pursuer is up ahead, but isn't counted until the draft is fixed" {

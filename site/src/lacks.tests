@@ -1,11 +1,13 @@
+// The page shows just the lacks that the rules have recorded, in its words, lists and pictures.
 import test_tabs { BrowserTab, css }
-import ../playing { resume, saved_in, set_out }
-import ../rules/flashbacks { Flashback }
-import ../rules/helpers { first_crossing_code, saves_along }
-import ../rules/logbook { Logbook }
-import ../rules/published { old_links }
-import ../rules/things { Thing }
-import ../story/continuity { lacks_told, recorded_lacks }
+import ./playing { resume, saved_in, set_out }
+import ./rules/flashbacks { Flashback }
+import ./rules/helpers { first_crossing_code, saves_along }
+import ./rules/logbook { Logbook }
+import ./rules/published { old_links }
+import ./rules/things { Thing }
+import ./story/continuity { lacks_told, recorded_lacks }
+import ./story/town_lines
 
 with test_tabs
 
