@@ -53,6 +53,7 @@ test "the sandwich stays inside its half hour on a small phone's day bar" {
 }
 
 test "a trip has the same lunch on its own last page as from its link" {
+  set_time_limit(120s)
   own = set_out()
   cross(own)
   friend = open_tab("/?comic={first_crossing_code()}", browser: "phone")

@@ -1,7 +1,7 @@
 import json
 import test_tabs { BrowserTab, css, open_tab }
 import ../playing { get_stranded, resume, set_out }
-import ../rules/helpers { save_from, saves_along }
+import ../rules/helpers { first_crossing, save_after, save_from, saves_along }
 import ../rules/logbook { Logbook }
 import ../rules/published { old_links }
 import ../rules/trip_code
@@ -119,4 +119,18 @@ test "a tarp hides the unremembered cargo until the trip is over" {
   expect tab.count(css(".tarp")) == 1
   get_stranded(tab)
   expect tab.count(css(".tarp")) == 0
+}
+
+fn crates_left(tab: BrowserTab) -> Text { tab.texts(css(".yesterday .gauges dd"))[2] }
+
+test "the tarp comes off once every crate is remembered" {
+  tab = resume(save_after(1, first_crossing[..5]))
+  expect crates_left(tab) == "3 of 9" and tab.count(css(".tarp")) == 1
+  tab.click("Borrowed a parasol")
+  tab.type("Time", "12:30–13:15")
+  for step in ["That's how it was", "Drive on"] {
+    tab.click(step)
+    expect crates_left(tab) == "0 of 9"
+    expect tab.count(css(".truck")) == 1 and tab.count(css(".tarp")) == 0
+  }
 }

@@ -16,6 +16,33 @@ test "the first trouble shows a lack, and offers every flashback but that one" {
   expect tab.texts(css(".up-ahead h3")) == ["A dead engine", "A seated camel", "The border post"]
 }
 
+fn answers_offered(tab: BrowserTab) -> List<Text> {
+  tab.texts(css(".choices button strong, .fine-print button"))
+}
+
+test "if no flashback fits, each is crossed out with its reason, and the hard way is left" {
+  tab = resume(save_after(37, [fixed(:magnet, 15)]))
+  tab.click("Use the giant magnet")
+  expect tab.is_visible("Luckily we packed that!")
+  expect tab.is_visible("We won't get another trick out of the giant magnet.")
+  tab.click("Drive on")
+  expect tab.is_visible("No flashback fits") and answers_offered(tab) == ["Do it the hard way"]
+  expect tab.texts(css(".ruled-out li")) == [
+    "Haggled for a giant magnet We did, and that trick is used up.",
+    "Won a compass at dominoes The story has shown that we have no compass.",
+    "Studied conversational Camel No gap is long enough while the library is open.",
+    "Took out the big atlas The story has shown that we have no atlas.",
+  ]
+}
+
+test "a thing at hand isn't crossed out, and leaves no hard way" {
+  tab = resume(save_after(21, [fixed(:rope, 9)]))
+  expect answers_offered(tab)
+    == ["Use the rope", "Haggled for a giant magnet", "Had lunch with the mechanic's aunt"]
+  expect tab.texts(css(".ruled-out li"))
+    == ["Bought fireworks Wherever it fits, we'd end up somewhere after being banned from it."]
+}
+
 test "the hard way says what it will rule out, and can be declined" {
   tab = set_out()
   tab.click("Do it the hard way")

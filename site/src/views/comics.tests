@@ -45,6 +45,23 @@ test "a stranded crew gets its comics too, even with no flashbacks" {
   expect tab.is_visible("20:00. We had not left the yard.")
 }
 
+test "a footnote names every trouble that an errand was for, or says that a stop was a favor" {
+  answers = "permit.660-rope.510-ice.930-rope-penguin-parasol.825-grandpa-baguette.600-hard_way"
+  tab = open_tab("/?comic=15-{answers}-ice-permit-baguette")
+  expect tab.texts(css(".verdict h2")) == ["Delivered, with one regret."]
+  expect tab.texts(css("#day-before .caption"))[3].starts_with("11:00.")
+  expect tab.texts(css("{stop_panel(3)} small"))
+    == ["Just in case of: a wandering dune, a film shoot."]
+
+  expect tab.has_text(css(stop_panel(6)), "16:15. We stopped for lunch.")
+  expect tab.texts(css("{stop_panel(6)} small")).join("") == ""
+  expect tab.texts(css("#day-before .caption"))[7..] == [
+    "17:30. The mayor read from his Odes to Parking.",
+    "20:00. We had walked for 3 h, spent 9 coins and filled 8 crates.",
+  ]
+  expect tab.texts(css("{stop_panel(7)} small")) == ["A favor returned."]
+}
+
 test "the crew comes to each stop with what they've picked up, and more worn for it" {
   tab = open_tab("/?comic={first_crossing_code()}")
   expect drawn_with_crew(tab, 1).is_empty()

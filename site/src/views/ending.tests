@@ -1,8 +1,25 @@
 import test_tabs { css, open_tab }
-import ../playing { cross, get_stranded, remember, resume, set_out }
+import ../playing { cross, get_stranded, remember, resume, set_out, struggle }
+import ../rules/helpers { save_after }
 import ../rules/published { old_links }
 
 with test_tabs
+
+test "a trip on the last road ends with a way on to the first" {
+  tab = resume(save_after(40, []))
+  for step in ["Do it the hard way", "Roll up our sleeves"] { tab.click(step) }
+  expect tab.is_visible("That took a while.")
+  expect tab.is_visible("We had no shovel, no engine know-how, no atlas, no gossip and no penguin.")
+  tab.click("Drive on")
+  struggle(tab)
+  remember(tab, "Bought fireworks", "12:15–13:00")
+  for step in ["Give up", "Make camp"] { tab.click(step) }
+  expect tab.texts(css(".next-steps button"))
+    == ["On to road 1", "Try road 40 again", "Copy a link", "Print"]
+  tab.click("On to road 1")
+  expect tab.is_visible("The road went soft, and the truck sat down in it.")
+  expect tab.is_visible("Trouble 1 of 12")
+}
 
 const stranded_link = "/?comic=1-hard_way-hard_way-give_up"
 

@@ -21,6 +21,17 @@ test "only the times that fit are offered, and the arrows step over the rest" {
   ]
 }
 
+test "a flashback with only one time says so, and its favor is part of the draft" {
+  tab = resume(save_after(14, [fixed(:fireworks, 12, minute: 15)]))
+  tab.click("Queued for a permit")
+  expect tab.is_visible("Only one time fits.") and tab.texts(css("option")) == ["10:00–12:00"]
+  expect tab.is_disabled("Earlier") and tab.is_disabled("Later")
+  expect tab.texts(css(".diary .draft"))
+    == ["10:00–12:00 Queued for a permit", "17:30–18:30 Heard the mayor's poems"]
+  expect tab.texts(css(".diary li"))[1] == "12:15–13:00 Bought fireworks"
+  expect tab.texts(css(".yesterday .gauges dd")) == ["6 h 45 min", "8 of 14", "8 of 9"]
+}
+
 test "the bar and the street clock show the chosen time" {
   tab = set_out()
   tab.click("Bought last year's baguette")
