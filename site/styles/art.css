@@ -66,8 +66,6 @@
 
 .stopped .vehicle { transform: translate(50px, 322px); }
 .stopped .obstacle { transform: translate(600px, 320px); }
-.stopped.at-soft_sand .vehicle { transform: translate(50px, 326px) rotate(3deg); }
-.stopped.at-wheel .vehicle { transform: translate(50px, 316px) rotate(5deg); }
 .past .vehicle { transform: translate(425px, 322px); }
 .past .obstacle { transform: translate(150px, 320px); }
 

@@ -1,6 +1,8 @@
 // The backdrops of the crossing, which are 800 by 360. The road runs along y = 320.
+import ../rules/itinerary
 import ../rules/things { Thing }
-import ../story/front_wheel { FrontWheel }
+import ../rules/trip { Trip }
+import ../story/front_wheel { front_wheel }
 import ./people { Crew }
 import ./truck { Truck }
 
@@ -74,7 +76,7 @@ pub view Departure(cargo: List<Thing>, has_tarp: Bool = false) {
     <text x="682" y="208" font-size="22">"SEA 400 MI"</text>
     <g class="rolling" transform="translate(76 322)">
       <Dust/>
-      <Truck cargo={cargo} mood={:glad} front_wheel={:attached} has_tarp={has_tarp}/>
+      <Truck cargo={cargo} cab={:crewed(:glad)} has_tarp={has_tarp}/>
     </g>
   </Desert>
 }
@@ -84,7 +86,7 @@ pub view Dust() {
   <path d="M-20 -56h-50M-16 -76h-30"/>
 }
 
-pub view Arrival(cargo: List<Thing>, front_wheel: FrontWheel) {
+pub view Arrival(trip: Trip) {
   <Desert light={:night} stage={2} label="The crew cheers under a shining lighthouse">
     <path class="blue" d="M805 226H560q110 30 90 60t60 80h95z"/>
     <path class="beam bare" d="M700 76L0 0v170zM700 76l100-14v34z"/>
@@ -93,22 +95,34 @@ pub view Arrival(cargo: List<Thing>, front_wheel: FrontWheel) {
     <path class="red" d="M674 138h52l4 36h-60zM667 210h66l4 36h-74zM672 56l28-28 28 28z"/>
     <path class="yellow" d="M680 56h40v38h-40z"/>
     <path class="dark" d="M666 94h68v9h-68zM690 278v-16q10-14 20 0v16z"/>
-    <g transform="translate(30 322)">
-      <Truck cargo={cargo} mood={none} front_wheel={front_wheel} has_bulb={false}/>
-    </g>
+    <ParkedTruck trip={trip}/>
     <Crew mood={:glad} x={510} y={330}/>
   </Desert>
 }
 
-pub view Campsite(cargo: List<Thing>, front_wheel: FrontWheel, stage: Int) {
-  <Desert light={:night} stage={stage} label="The crew stands by a campfire in the desert">
+pub view Campsite(trip: Trip) {
+  <Desert
+    light={:night}
+    stage={trip.episodes.size}
+    label="The crew stands by a campfire in the desert"
+  >
     <ellipse class="beam bare" cx="650" cy="322" rx="140" ry="28"/>
-    <g transform="translate(30 322)">
-      <Truck cargo={cargo} mood={none} front_wheel={front_wheel}/>
-    </g>
+    <ParkedTruck trip={trip}/>
     <Crew mood={:worried} x={530} y={326}/>
     <path class="orange" d="M664 320q-20-24 2-50l8 14q0-24 16-38q0 24 16 38t-2 36z"/>
     <path class="yellow bare" d="M674 318q-6-16 11-32q16 18 10 32z"/>
     <path class="brown" d="M648 316l72 8-1 10-72-8z"/>
   </Desert>
+}
+
+// The truck at the end of a trip. If it reached the sea, its bulb is in the lighthouse.
+view ParkedTruck(trip: Trip) {
+  <g transform="translate(30 322)">
+    <Truck
+      cargo={itinerary.cargo(trip.day)}
+      cab={:empty}
+      front_wheel={front_wheel(trip.episodes)}
+      has_bulb={trip.phase != :arrived}
+    />
+  </g>
 }

@@ -182,51 +182,40 @@ pub view Crew(
   is_eating: Bool = false,
 ) {
   live face = if wear >= exhausting { Mood.weary } else { mood }
-  live shares = share_out(load)
 
-  <Person
-    who={:otto}
-    mood={@face}
-    x={x - 58}
-    y={y}
-    scale={1.08}
-    wear={wear}
-    load={@shares.otto}
-    is_eating={is_eating}
-  />
-  <Person
-    who={:marge}
-    mood={@face}
-    x={x}
-    y={y}
-    wear={wear}
-    load={@shares.marge}
-    is_eating={is_eating}
-  />
-  <Person
-    who={:pip}
-    mood={@face}
-    x={x + 52}
-    y={y}
-    scale={0.8}
-    wear={wear}
-    load={@shares.pip}
-    is_eating={is_eating}
-  />
+  for member in CrewMember.all {
+    <Person
+      who={member.character}
+      mood={@face}
+      x={x + member.offset}
+      y={y}
+      scale={member.scale}
+      wear={wear}
+      load={member.share_of(load)}
+      is_eating={is_eating}
+    />
+  }
 }
 
-data Shares { otto: List<Thing> = [], marge: List<Thing> = [], pip: List<Thing> = [] }
+// The crew stands in this order, from left to right.
+table CrewMember | character: Character | offset: Int | scale: F64 {
+  otto           | :otto                | -58         | 1.08
+  marge          | :marge               | 0           | 1.0
+  pip            | :pip                 | 52          | 0.8
+}
 
 // Pip can only manage one thing, and a fourth on Otto's head would be out of the picture.
-fn share_out(load: [Thing]) -> Shares {
-  var shares = Shares {}
+table bearer_of(position: Int) -> CrewMember {
+  0 or 3 or 5 => :otto
+  2           => :pip
+  else        => :marge
+}
+
+fn CrewMember.share_of(self, load: [Thing]) -> List<Thing> {
+  var share = List<Thing>()
   for position, thing in load {
-    match position {
-      0 | 3 | 5 => shares.otto.push(thing)
-      2 => shares.pip.push(thing)
-      else => shares.marge.push(thing)
-    }
+    if bearer_of(position) == self { share.push(thing) }
   }
 
-  shares
+  share
 }

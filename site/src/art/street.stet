@@ -160,7 +160,7 @@ view LunchTable() {
 
 pub view YardScene(time: Int, cargo: List<Thing>, mood: Mood) {
   <Street place={:yard} time={time}>
-    <g transform="translate(24 336)"><Truck cargo={cargo} mood={none} front_wheel={:attached}/></g>
+    <g transform="translate(24 336)"><Truck cargo={cargo} cab={:empty}/></g>
     <Crew mood={mood} x={630} y={342} wear={crates(cargo)}/>
   </Street>
 }

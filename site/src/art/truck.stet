@@ -1,19 +1,46 @@
 // The truck faces right, with its tail at x = 0 and its wheels on y = 0. It's 350 long.
 import ../rules/things { Thing }
+import ../rules/troubles { Trouble }
 import ../story/front_wheel { FrontWheel }
 import ./people { Head, Mood }
 import ./props { Prop }
 
-// With no mood, the cab is empty.
+const rear_axle_x = 66
+const front_axle_x = 286
+const axle_y = -27
+
+pub type Cab = empty | crewed(Mood)
+
+// The truck tips forward about a point on it, and sinks by `drop`.
+table Stance | degrees: Int | pivot_x: Int | pivot_y: Int | drop: Int {
+  level      | 0            | 0            | 0            | 0
+  bogged     | 3            | 0            | 0            | 4
+  lurching   | 5            | 0            | 0            | -6
+  nose_down  | 5            | rear_axle_x  | axle_y       | 0
+}
+
+// On three wheels, it only stays level while the crew is in it to lean.
+table stance_of(stopped_by: Trouble?, front_wheel: FrontWheel, cab: Cab) -> Stance {
+  some(:soft_sand) | _        | _      => :bogged
+  some(:wheel)     | _        | _      => :lurching
+  _                | :missing | :empty => :nose_down
+  _                | _        | _      => :level
+}
+
+fn Stance.transform(self) -> Text? {
+  if self == :level { return none }
+  "translate(0 {@drop}) rotate({@degrees} {@pivot_x} {@pivot_y})"
+}
+
 pub view Truck(
   cargo: List<Thing>,
-  mood: Mood?,
-  front_wheel: FrontWheel,
+  cab: Cab,
+  front_wheel: FrontWheel = :attached,
+  stopped_by: Trouble? = none,
   has_tarp: Bool = false,
   has_bulb: Bool = true,
 ) {
-  // On three wheels, it only stays level while the crew is in it to lean.
-  <g class="truck" transform={if front_wheel == :missing and mood is none { "rotate(5 66 -27)" }}>
+  <g class="truck" transform={stance_of(stopped_by, front_wheel, cab).transform()}>
     <g class="bodywork">
       if has_bulb { <g transform="translate(222 -146)"><Bulb/></g> }
       bulky = cargo.filter(thing => thing.bulk > 0)
@@ -22,14 +49,14 @@ pub view Truck(
       <path class="brown" d="M0 -70h166v34H0zM0 -53h166M28 -70v34M138 -70v34"/>
       <path class="red" d="M164 -34v-100q0-12 12-12h92q11 0 14 12l10 46h38q16 0 16 18v36z"/>
       <path class="frost" d="M174 -136h96l10 50H174z"/>
-      if mood is some(shown) { <Passengers mood={shown}/> }
+      if cab is :crewed(mood) { <Passengers mood={mood}/> }
       <path d="M184 -72h16M300 -78v8M309 -78v8M318 -78v8"/>
       <path class="yellow" d="M348 -80a10 10 0 0 0 0 20z"/>
       <path class="gray" d="M-4 -38h358v11H-4z"/>
     </g>
-    <Wheel x={66} y={-27}/>
+    <Wheel x={rear_axle_x} y={axle_y}/>
     match front_wheel {
-      :attached => <Wheel x={286} y={-27}/>
+      :attached => <Wheel x={front_axle_x} y={axle_y}/>
       :missing => {}
       :ski => <Ski/>
     }

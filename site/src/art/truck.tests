@@ -134,3 +134,21 @@ test "the tarp comes off once every crate is remembered" {
     expect tab.count(css(".truck")) == 1 and tab.count(css(".tarp")) == 0
   }
 }
+
+fn tipped_panels(tab: BrowserTab) -> List<Int> {
+  var tipped = List<Int>()
+  for panel in 1..=tab.count(css("#crossing .panel")) {
+    truck = css("#crossing .panel:nth-child({panel}) .truck")
+    if tab.attribute(truck, "transform") is not none { tipped.push(panel) }
+  }
+
+  tipped
+}
+
+test "the truck tips in soft sand, as it loses its wheel, and when it's left empty on three" {
+  expect tipped_panels(open_tab("/?comic=1-hard_way-hard_way-give_up")) == [2]
+
+  // Both lose the wheel in their fifth panel, and the first has met soft sand in its fourth.
+  expect tipped_panels(open_tab("/?comic={ski_trip}")) == [4, 5]
+  expect tipped_panels(open_tab("/?comic={leaning_trip}")) == [5, 14]
+}

@@ -4,13 +4,10 @@ import ../rules/troubles { Trouble }
 
 pub type FrontWheel = attached | missing | ski
 
-// While the truck is stopped by a trouble, with these episodes behind it.
-pub fn front_wheel_at(trouble: Trouble, behind: [Episode]) -> FrontWheel {
-  if trouble == :wheel { :missing } else { front_wheel_after(behind) }
-}
-
-pub fn front_wheel_after(episodes: [Episode]) -> FrontWheel {
-  loss = episodes.last_where(episode => episode.trouble == :wheel) else return :attached
+// `behind` has the troubles that the truck has left behind, or given up at.
+pub fn front_wheel(behind: [Episode], stopped_by: Trouble? = none) -> FrontWheel {
+  if stopped_by == :wheel { return :missing }
+  loss = behind.last_where(episode => episode.trouble == :wheel) else return :attached
   match loss.answer.thing() {
     some(:magnet | :baguette) => :attached
     some(:planks) => :ski

@@ -7,7 +7,6 @@ import ../rules/lunch { stops_with_lunch }
 import ../rules/town { clock, day_end, day_start }
 import ../rules/trip { Trip }
 import ../story/comic_lines
-import ../story/front_wheel { front_wheel_after, front_wheel_at }
 import ../story/road_lines
 import ../story/town_lines
 import ./day_bar { DayBar }
@@ -15,9 +14,6 @@ import ./panel { Panel }
 
 // The truck has its whole load in every panel, since of course it always did.
 pub view CrossingComic(trip: Trip) {
-  live load = cargo(trip.day)
-  live last_wheel = front_wheel_after(trip.episodes)
-
   <section class="comic" id="crossing">
     <h2>"The Crossing"</h2>
     <div class="strip">
@@ -26,7 +22,7 @@ pub view CrossingComic(trip: Trip) {
         crew="Have we got everything?"
         ending={comic_lines.send_off(trip.day)}
       >
-        <Departure cargo={@load}/>
+        <Departure cargo={cargo(trip.day)}/>
       </Panel>
       for stage, episode in trip.episodes key stage {
         trouble = episode.trouble
@@ -37,14 +33,7 @@ pub view CrossingComic(trip: Trip) {
           ending={road_lines.outcome(episode)}
           footnote={comic_lines.source(episode, trip.day)}
         >
-          <RoadScene
-            trouble={trouble}
-            stage={stage}
-            cargo={@load}
-            front_wheel={front_wheel_at(trouble, trip.episodes[..stage])}
-            answer={episode.answer}
-            is_past={false}
-          />
+          <RoadScene trip={trip} shot={:retold(stage)}/>
         </Panel>
       }
       if trip.phase == :arrived {
@@ -53,7 +42,7 @@ pub view CrossingComic(trip: Trip) {
           ending="All it takes is a little planning."
           footnote="The end"
         >
-          <Arrival cargo={@load} front_wheel={@last_wheel}/>
+          <Arrival trip={trip}/>
         </Panel>
       } else {
         <Panel
@@ -61,7 +50,7 @@ pub view CrossingComic(trip: Trip) {
           ending="It's the only desert with a lighthouse, and no ship has hit it yet."
           footnote="The end"
         >
-          <Campsite cargo={@load} front_wheel={@last_wheel} stage={trip.episodes.size}/>
+          <Campsite trip={trip}/>
         </Panel>
       }
     </div>

@@ -2,11 +2,9 @@
 import icons { Icon }
 import ../art/road_scene { RoadScene }
 import ../game
-import ../rules/itinerary { cargo }
 import ../rules/town { clock }
 import ../rules/trip { Episode, Trip }
 import ../rules/troubles { Trouble }
-import ../story/front_wheel { front_wheel_after, front_wheel_at }
 import ../story/road_lines
 import ../story/town_lines
 import ./choices { Choices }
@@ -18,30 +16,14 @@ pub view Stopped(trip: Trip, trouble: Trouble) {
     crew={road_lines.crew_line(trouble, trip.day)}
     stranger={road_lines.challenge(trouble)}
   >
-    <RoadScene
-      trouble={trouble}
-      stage={trip.episodes.size}
-      cargo={cargo(trip.day)}
-      front_wheel={front_wheel_at(trouble, trip.episodes)}
-      has_tarp={trip.day.room_left() > 0}
-      answer={none}
-      is_past={false}
-    />
+    <RoadScene trip={trip} shot={:facing(trouble)}/>
   </Panel>
   <Choices trip={trip} trouble={trouble}/>
 }
 
 pub view Moving(trip: Trip, episode: Episode) {
   <Panel caption={road_lines.outcome(episode)}>
-    <RoadScene
-      trouble={episode.trouble}
-      stage={trip.episodes.size - 1}
-      cargo={cargo(trip.day)}
-      front_wheel={front_wheel_after(trip.episodes)}
-      has_tarp={trip.day.room_left() > 0}
-      answer={episode.answer}
-      is_past={true}
-    />
+    <RoadScene trip={trip} shot={:past(episode)}/>
   </Panel>
   <div class="aftermath">
     <div>
