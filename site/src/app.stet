@@ -1,13 +1,14 @@
 import router
 import widgets/toasts
 import ./game
-import ./shield { Shield }
+import ./shield { Shielded }
+import ./stage { Stage }
 import ./views/cover { Cover }
 import ./views/ending { OwnEnding, SharedEnding }
 import ./views/masthead { Masthead }
 import ./views/planner { Planner }
 import ./views/route { Route }
-import ./views/stage { Moving, Stopped }
+import ./views/today { Moving, Stopped }
 import ./views/up_ahead { UpAhead }
 import ./views/yesterday { Yesterday }
 
@@ -16,13 +17,9 @@ claim never uses game.turn_page except [game.make, game.start]
 claim never uses Storage.set except [game.turn_page, game.record_stars]
 
 view Page() {
-  <div
-    class="page light"
-    on.keydown.escape={game.drop_draft()}
-    on.pointerup={shield.note_press(event)}
-  >
+  <Shielded class="page light" on.keydown.escape={game.drop_draft()}>
     <Masthead/>
-    <main id="stage" tabindex="-1">
+    <Stage>
       if router.query("comic") is some(code) {
         <SharedEnding code={code}/>
       } else if not game.log.has_set_out() {
@@ -32,10 +29,9 @@ view Page() {
       } else {
         <Crossing/>
       }
-    </main>
+    </Stage>
     <toasts.ToastList/>
-    <Shield/>
-  </div>
+  </Shielded>
 }
 
 view Crossing() {

@@ -9,7 +9,7 @@ import ./rules/memory { Memory, Time }
 import ./rules/outlook { outlook }
 import ./rules/roads { RoadNumber }
 import ./rules/trip { Answer, Trip }
-import ./shield
+import ./stage
 
 // The most stars that the player has earned on each road.
 data Records { stars: Map<Int, Int> = Map() }
@@ -37,7 +37,7 @@ fn with_draft(take trip: Trip, extra: Memory?) -> Trip {
 pub fn pick(flashback: Flashback) {
   start = @current.day.starts(flashback).first() else return
   @draft = Memory { flashback, start }
-  show_stage()
+  stage.show_new_screen()
 }
 
 pub fn move_draft(to: Time?) {
@@ -45,7 +45,7 @@ pub fn move_draft(to: Time?) {
 }
 
 pub fn drop_draft() {
-  if @draft.take() is not none { show_stage() }
+  if @draft.take() is not none { stage.show_new_screen() }
 }
 
 fn make(move: Move) { turn_page(@log.after(move)) }
@@ -79,12 +79,5 @@ fn turn_page(next: Logbook) {
     toasts.show("Another tab had moved the trip on, so that didn't count. Here's where we are.")
   }
 
-  show_stage()
-}
-
-// Each move replaces the button that made it, so the reader is taken to the new panel.
-fn show_stage() {
-  shield.raise()
-  Window.focus("stage")
-  Window.scroll("html", 0, 0)
+  stage.show_new_screen()
 }

@@ -191,6 +191,29 @@ test "a double click or tap that closes a dialog leaves the flashback behind it 
   expect_second_press_ignored(tab, each(Pointer.all), bar.x + 20.0, bar.y + 20.0)
 }
 
+test "however a dialog is closed, the spot that was just pressed is shielded" {
+  tab = resume(save_after(1, []))
+  (opener, closer) = each(
+    ("How to play", "Got it"),
+    ("Road 1 of 40", "Never mind"),
+    ("Road 1 of 40", "Road 2, best 0 stars"),
+    ("Do it the hard way", "Not yet"),
+    ("Do it the hard way", "Roll up our sleeves"),
+  )
+  tab.click(opener)
+  expect tab.count(css(".shield")) == 0
+  tab.press("escape")
+  expect tab.count(css("dialog")) == 0 and tab.count(css(".shield")) == 1
+  wait(1s)
+
+  tab.click(opener)
+  wait(1s)
+  tab.hover(closer)
+  pressed = tab.bounding_box(closer)
+  tab.click(closer)
+  expect tab.count(css("dialog")) == 0 and tab.bounding_box(css(".shield")).overlaps(pressed)
+}
+
 test "a second later, a press on the very same spot is aimed at what's there" {
   tab = resume(save_after(1, []))
   tab.resize(1024, 768)

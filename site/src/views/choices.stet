@@ -1,6 +1,5 @@
 // The ways to answer a trouble.
 import icons { Icon }
-import widgets/dialog
 import ../art/props { Badge }
 import ../game
 import ../rules/flashbacks { Flashback }
@@ -9,7 +8,7 @@ import ../rules/things { Thing }
 import ../rules/town { span }
 import ../rules/trip { Answer, Trip }
 import ../rules/troubles { Trouble }
-import ../shield
+import ../shield { AlertDialog }
 import ../story/road_lines
 import ../story/town_lines
 import ./yesterday { Gauges }
@@ -112,21 +111,16 @@ view LastResort(trip: Trip, trouble: Trouble) {
 view CarefulButton(label: Str, accept: Str, answer: Answer, children: view()) {
   var is_asking = false
 
-  fn decline() {
-    @is_asking = false
-    shield.raise()
-  }
-
   <button on.click={@is_asking = true}>{label}</button>
   if @is_asking {
-    <dialog.AlertDialog aria-label="{label}?" on.close={decline()}>
+    <AlertDialog aria-label="{label}?" on.close={@is_asking = false}>
       <h2>"{label}?"</h2>
       <p>children()</p>
       <footer>
-        <button on.click={decline()}>"Not yet"</button>
+        <button on.click={@is_asking = false}>"Not yet"</button>
         <button class="primary" on.click={game.answer(answer)}>{accept}</button>
       </footer>
-    </dialog.AlertDialog>
+    </AlertDialog>
   }
 }
 

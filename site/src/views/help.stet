@@ -1,17 +1,17 @@
-import widgets/dialog
 import ../art/props { Badge }
 import ../rules/day { budget, capacity }
 import ../rules/things { Thing }
 import ../rules/trip { patience }
+import ../shield { Dialog }
 
 pub view HelpDialog(on.close) {
-  <dialog.Dialog aria-label="How to play" on.close={on.close()}>
+  <Dialog aria-label="How to play" on.close={on.close()}>
     // With the focus on its one button, the dialog would open scrolled to its end.
     <h2 tabindex="-1" autofocus>"How to play"</h2>
     <Rules/>
     <LookingAhead/>
     <footer><button class="primary" on.click={on.close()}>"Got it"</button></footer>
-  </dialog.Dialog>
+  </Dialog>
 }
 
 pub view Rules() {

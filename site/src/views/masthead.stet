@@ -1,19 +1,12 @@
 import icons { Icon }
 import ../game
 import ../rules/roads { road_count }
-import ../shield
 import ./help { HelpDialog }
 import ./road_picker { RoadPicker }
 
 pub view Masthead() {
   var is_helping = false
   var is_picking = false
-
-  fn close_dialog() {
-    @is_helping = false
-    @is_picking = false
-    shield.raise()
-  }
 
   <header class="masthead">
     <h1>"Luckily We Packed That"</h1>
@@ -24,6 +17,6 @@ pub view Masthead() {
       <Icon name={icons.signpost}/><span>"Road {game.log.road} of {road_count}"</span>
     </button>
   </header>
-  if @is_picking { <RoadPicker on.close={close_dialog()}/> }
-  if @is_helping { <HelpDialog on.close={close_dialog()}/> }
+  if @is_picking { <RoadPicker on.close={@is_picking = false}/> }
+  if @is_helping { <HelpDialog on.close={@is_helping = false}/> }
 }

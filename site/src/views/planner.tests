@@ -114,6 +114,15 @@ test "a flashback that's abandoned leaves no trace" {
   expect tab.screen() == before
 }
 
+test "Escape drops a flashback even when nothing has the focus" {
+  tab = set_out()
+  tab.click("Borrowed some planks")
+  tab.click(css("h1"))
+  expect tab.count(css("body :focus")) == 0 and tab.is_visible("When was that?")
+  tab.press("escape")
+  expect not tab.is_visible("When was that?")
+}
+
 test "the bar draws the walks and the green gaps to scale" {
   tab = set_out()
   tab.click("Studied conversational Camel")

@@ -1,11 +1,11 @@
-import widgets/dialog
 import ../game
 import ../rules/roads { road_count }
 import ../rules/trip { most_stars }
+import ../shield { Dialog }
 import ./route { Stars }
 
 pub view RoadPicker(on.close) {
-  <dialog.Dialog aria-label="Choose a road" on.close={on.close()}>
+  <Dialog aria-label="Choose a road" on.close={on.close()}>
     // With the focus on a road, a second press of the key that opened this would start it.
     <h2 tabindex="-1" autofocus>"Choose a road"</h2>
     <p>
@@ -31,5 +31,5 @@ pub view RoadPicker(on.close) {
       }
     </div>
     <footer><button on.click={on.close()}>"Never mind"</button></footer>
-  </dialog.Dialog>
+  </Dialog>
 }
