@@ -1,12 +1,26 @@
 @import "stet/look";
+
+/* Each sheet is named for the part of the page that it styles. Parts that several screens share
+   come first, so that a screen can refine them. */
 @import "./styles/art.css";
 @import "./styles/panel.css";
+@import "./styles/day_bar.css";
+@import "./styles/thing_list.css";
+@import "./styles/shield.css";
+@import "./styles/masthead.css";
 @import "./styles/cover.css";
+@import "./styles/help.css";
+@import "./styles/road_picker.css";
 @import "./styles/today.css";
-@import "./styles/outlook.css";
+@import "./styles/route.css";
+@import "./styles/choices.css";
+@import "./styles/up_ahead.css";
 @import "./styles/planner.css";
 @import "./styles/yesterday.css";
+@import "./styles/ending.css";
 @import "./styles/comics.css";
+
+/* These follow the browser's settings, over all of the above. */
 @import "./styles/motion.css";
 @import "./styles/contrast.css";
 @import "./styles/narrow.css";
@@ -23,6 +37,7 @@
   --alarm: #b5301c;
   --violet: #5b44a0;
   --pale-violet: #e9e2f8;
+  --with-us: #dff2d0;
   --outline: 3px solid var(--ink);
   --radius: 6px;
   --font-size: 0.9375rem;
@@ -34,6 +49,8 @@
 body {
   min-height: 100dvh;
   background: radial-gradient(#c9914433 1px, transparent 1.4px) 0 0 / 9px 9px, var(--paper);
+
+  @media print { background: none; }
 }
 
 h1, h2, h3 {
@@ -75,5 +92,3 @@ dialog > :is(h2, p) { margin-bottom: 0.75rem; }
   background: none;
   color: var(--ink);
 }
-
-.shield { position: fixed; z-index: 1; translate: -50% -50%; touch-action: manipulation; }

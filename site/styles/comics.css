@@ -1,19 +1,7 @@
-.finale, .comic { display: grid; gap: 1rem; grid-template-columns: minmax(0, 1fr); }
-.finale { gap: 2rem; }
-
-.verdict {
-  display: grid;
-  gap: 0.5rem;
-  justify-items: center;
-  margin-top: 1rem;
-  text-align: center;
-
-  .star-row { font-size: 2rem; }
-  h2 { font-size: clamp(1.8rem, 5vw, 3rem); line-height: 1; }
-  p { font: 1.15rem var(--font-story); }
-}
-
 .comic {
+  display: grid;
+  gap: 1rem;
+  grid-template-columns: minmax(0, 1fr);
   padding: clamp(0.6rem, 2vw, 1.5rem);
   border: var(--outline);
   background: #fff;
@@ -35,12 +23,7 @@
   small { display: block; color: var(--violet); font: 700 0.75rem/1.4 var(--font-sans); }
 }
 
-.next-steps { display: flex; flex-wrap: wrap; gap: 0.7rem; justify-content: center; margin-top: 0.5rem; }
-
 @media print {
-  body { background: none; }
-  .masthead button, .verdict { display: none; }
-  .finale { display: block; zoom: 0.6; print-color-adjust: exact; }
   .comic { border: 0; box-shadow: none; }
   #day-before { break-before: page; }
 }
