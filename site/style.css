@@ -23,7 +23,6 @@
 /* These follow the browser's settings, over all of the above. */
 @import "./styles/motion.css";
 @import "./styles/contrast.css";
-@import "./styles/narrow.css";
 
 @palette { color: #c93d28; gray: warm }
 
@@ -49,8 +48,6 @@
 body {
   min-height: 100dvh;
   background: radial-gradient(#c9914433 1px, transparent 1.4px) 0 0 / 9px 9px, var(--paper);
-
-  @media print { background: none; }
 }
 
 h1, h2, h3 {
@@ -64,7 +61,8 @@ h1, h2, h3 {
 p { margin: 0; }
 [tabindex="-1"]:focus { outline: none; }
 
-button:not(.plain, .ghost), .button {
+/* With :where, any rule that names a part outweighs this one. */
+button:where(:not(.plain, .ghost)), .button {
   max-width: 100%;
   height: auto;
   padding: 0.5em 1em;
@@ -84,6 +82,13 @@ button:not(.plain, .ghost), .button {
 dialog { border: var(--outline); background: var(--sheet); }
 dialog h2 { font-size: 1.5rem; }
 dialog > :is(h2, p) { margin-bottom: 0.75rem; }
+
+/* A phone is only this narrow if its text is large. At the same width, each part's own sheet puts
+   what was side by side in a column. */
+@media (width < 20rem) {
+  dialog { padding-inline: 12px; }
+  h2, .toast { overflow-wrap: anywhere; }
+}
 
 .page {
   max-width: 82rem;

@@ -19,4 +19,5 @@
   em { display: block; color: var(--violet); }
   p { font: 1.2rem/1.35 var(--font-story); }
   button.primary { margin-top: 0.4rem; font-size: 1.35rem; }
+  @media (width < 20rem) { h2 { letter-spacing: -0.035em; } }
 }

@@ -8,6 +8,12 @@
   li { display: flex; gap: 0.7rem; margin: 0; }
   h3 { font-size: 1.15rem; }
   .prop { width: 3.2rem; height: 3.2rem; }
+
+  @media (width < 20rem) {
+    li { display: block; }
+    h3 { min-height: 2rem; align-content: center; line-height: 1.1; }
+    .prop { float: left; width: 2rem; height: 2rem; margin-right: 0.4rem; }
+  }
 }
 
 .looking-ahead { margin-top: 1rem; }

@@ -22,13 +22,7 @@
 .picture { position: relative; container-type: inline-size; }
 .picture > svg { width: 100%; }
 
-/* A bubble grows up from its foot until it meets the caption, and then grows down. */
 .bubble {
-  --foot: 10.8cqw;
-  position: absolute;
-  top: 0;
-  translate: 0 max(-6px, var(--foot) - 100%);
-  margin: 0;
   padding: 0.4em 0.9em;
   border: 2px solid var(--ink);
   border-radius: 1.3em;
@@ -38,10 +32,6 @@
   text-transform: uppercase;
   text-wrap: balance;
   width: max-content;
-
-  /* Each is anchored at the end that has its tail, which then stays over the speaker. */
-  &.crew { right: 54%; max-width: 44%; }
-  &.stranger { --foot: 14cqw; left: 64%; max-width: 35%; }
 
   &::after {
     content: "";
@@ -61,5 +51,23 @@
 
 /* As in any comic, a flashback has round corners. */
 .panel.flashback { --caption: var(--pale-violet); border-radius: 22px; }
-.flashback .bubble.stranger { --foot: 11.7cqw; right: 13%; left: auto; max-width: 44%; }
 .flashback .bubble.stranger::after { right: 1.6em; left: auto; }
+
+/* A bubble lies over the picture. It grows up from its foot until it meets the caption, and then
+   grows down. */
+@media (width >= 20rem) {
+  .bubble { position: absolute; top: 0; translate: 0 max(-6px, var(--foot) - 100%); }
+
+  /* Each is anchored at the end that has its tail, which then stays over the speaker. */
+  .bubble.crew { --foot: 10.8cqw; right: 54%; max-width: 44%; }
+  .bubble.stranger { --foot: 14cqw; left: 64%; max-width: 35%; }
+  .flashback .bubble.stranger { --foot: 11.7cqw; right: 13%; left: auto; max-width: 44%; }
+}
+
+/* Here the bubbles would hide the picture, so they stand above it and only overlap its sky. */
+@media (width < 20rem) {
+  .picture { display: flex; flex-wrap: wrap; align-items: end; background: #fff; }
+  .picture > svg { order: 1; }
+  .bubble { position: relative; flex: 1 1 0; max-width: max-content; margin: 4px 2px -7cqw; padding-inline: 0.5em; }
+  .bubble.stranger { margin-left: auto; }
+}

@@ -15,6 +15,11 @@
   align-items: stretch;
 
   select { width: auto; height: auto; border: 2px solid var(--ink); font-weight: 700; }
+
+  @media (width < 20rem) {
+    button { padding-inline: 0.3em; }
+    select { font-family: var(--font-heading); }
+  }
 }
 
 .shut-out {

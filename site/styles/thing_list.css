@@ -2,9 +2,10 @@
 
 /* Its cells are all one size, so a shorter list is never taller. */
 .things {
+  --thing-width: 6.5rem;
   display: grid;
   gap: 2px;
-  grid-template-columns: repeat(auto-fill, minmax(min(var(--thing-width, 6.5rem), 100%), 1fr));
+  grid-template-columns: repeat(auto-fill, minmax(min(var(--thing-width), 100%), 1fr));
   grid-auto-rows: 1.7rem;
   margin: 0;
   padding: 0;
@@ -13,6 +14,7 @@
   li { display: flex; gap: 0.2rem; align-items: center; margin: 0; padding-inline: 2px; border-radius: 4px; }
   .prop { width: 1.45rem; height: 1.45rem; }
   small { display: block; color: var(--alarm); font-size: 0.75rem; font-weight: 700; line-height: 1; }
+  @media (width < 20rem) { --thing-width: 5.3rem; }
 }
 
 .steady {

@@ -20,10 +20,15 @@
   .nothing { margin-top: 0.2rem; color: var(--alarm); font-size: 0.85rem; font-weight: 700; line-height: 1.2; }
   .sea { background: #cdeef5; }
   .sea svg { width: 2rem; height: 2rem; }
-}
 
-/* This is room for the usual outlook, so the panel below doesn't jump from one move to the next. */
-@media (width >= 62rem) { .up-ahead ol { min-height: 9.5rem; } }
+  /* This is room for the usual outlook, so the panel below doesn't jump from one move to the next. */
+  @media (width >= 62rem) { ol { min-height: 9.5rem; } }
+
+  @media (width < 20rem) {
+    ol { grid-template-columns: minmax(0, 1fr); }
+    ol > li { padding-inline: 0.25rem; }
+  }
+}
 
 /* What's with us doesn't change during a slide, so its rows may grow to fit a mark. */
 .with-us .things { grid-auto-rows: minmax(1.7rem, auto); }

@@ -22,6 +22,7 @@
   dd { margin: 0; font: 700 1.3rem/1.2 var(--font-heading); }
   .tank { display: block; overflow: hidden; border: 2px solid; border-radius: 6px; background: var(--sheet); }
   .tank span { display: block; height: 7px; background: #8f74dc; transition: width 0.3s; }
+  @media (width < 20rem) { grid-template-columns: minmax(0, 1fr); }
 }
 
 .town-map {
@@ -46,6 +47,7 @@
   li::before { content: counter(stop); counter-increment: stop; color: var(--violet); font-weight: 700; }
   .draft { border-radius: 4px; background: var(--caption); }
   em { display: block; color: var(--alarm); }
+  @media (width < 20rem) { span { grid-column: 2 / -1; } }
 }
 
 .tags {
