@@ -5,6 +5,8 @@ import ./memory { Memory, Stop, Time, time_step }
 import ./things { Thing }
 import ./town { day_end, day_start, walk }
 
+part proofs/day
+
 pub const budget = 14
 pub const capacity = 9
 
@@ -26,13 +28,6 @@ pub type Day { pub readonly memories: List<Memory>, pub readonly lacks: List<Thi
     if memory.flashback.complication is :lack(thing) { @lacks.has(thing) }
   }
   claim every method { @builds_on(old self) }
-
-// What has been fixed stays as it is, and a lack that has been shown is never forgotten.
-pub spec fn Day.builds_on(self, earlier: Day) -> Bool {
-  earlier.memories.size <= @memories.size
-    and (every i in 0..earlier.memories.size { @memories[i] == earlier.memories[i] })
-    and every thing in earlier.lacks { @lacks.has(thing) }
-}
 
 fn cost(memory: Memory) -> Int { memory.flashback.cost }
 fn bulk(memory: Memory) -> Int { memory.flashback.bulk() }
@@ -98,24 +93,6 @@ pub fn Day.starts(self, flashback: Flashback) -> List<Time> {
   quarter_hours().filter(start => @fits(Memory { flashback, start }))
 }
 
-// A new lack rules out the flashbacks that would bring its thing, and no others.
-pub proof fn lacks_rule_out_just_their_things(earlier: Day, later: Day, flashback: Flashback) {
-  require later.memories == earlier.memories and later.builds_on(earlier)
-  claim later.starts(flashback).is_empty()
-    == (earlier.starts(flashback).is_empty()
-      or any thing in later.lacks { flashback.brings(thing) })
-
-  // A time that fits either day fits the other, unless a new lack is in the way.
-  if earlier.starts(flashback).first() is some(start) {
-    prove later.fits(Memory { flashback, start })
-      or any thing in later.lacks { flashback.brings(thing) }
-  }
-
-  if later.starts(flashback).first() is some(start) {
-    prove earlier.fits(Memory { flashback, start })
-  }
-}
-
 pub fn quarter_hours() -> List<Time> {
   claim every time: Time {
     if time % time_step == 0 { result.has(time) }
@@ -145,7 +122,7 @@ pub fn Day.objection(self, flashback: Flashback) -> Objection? {
         and (every fixed in @memories { fixed.leaves_time_for(memory) })
         and any fixed in @memories { fixed.bans(memory) or memory.bans(fixed) }
     }
-    // For want of time, see `holds_no_time_back` in itinerary.stet.
+    // For want of time, see `holds_no_time_back` in proofs/itinerary.stet.
     some(:no_time) | none => true
   }
 
@@ -180,4 +157,13 @@ pub fn Day.show_lacks(edit self, things: [Thing]) {
   claim @memories == old @memories
 
   @lacks.append(things.filter(thing => not @has_packed(thing) and not @lacks.has(thing)))
+}
+
+// The rest of this file is for the claims.
+
+// What has been fixed stays as it is, and a lack that has been shown is never forgotten.
+pub spec fn Day.builds_on(self, earlier: Day) -> Bool {
+  earlier.memories.size <= @memories.size
+    and (every i in 0..earlier.memories.size { @memories[i] == earlier.memories[i] })
+    and every thing in earlier.lacks { @lacks.has(thing) }
 }

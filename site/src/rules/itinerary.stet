@@ -6,6 +6,8 @@ import ./memory { Memory, Stop }
 import ./things { Thing }
 import ./town { Place, day_end, day_start, walk }
 
+part proofs/itinerary
+
 pub fn stops(day: Day) -> List<Stop> {
   claim is_permutation(result, day.memories.flat_map(memory => memory.stops()))
   claim every stop in result { stop.keeps_its_terms() }
@@ -33,113 +35,6 @@ pub fn stops(day: Day) -> List<Stop> {
   stops_as_remembered(day).sorted_by(stop => stop.start)
 }
 
-// Once the crew is banned from a place, they never go there again.
-pub proof fn bans_are_kept(day: Day, errand: Stop, visit: Stop) {
-  require stops(day).has(errand) and stops(day).has(visit)
-  require incurs(errand, :ban(visit.place))
-  claim visit.start <= errand.start
-
-  // Each stop belongs to a memory, and a day has no memory that bans another.
-  prove any memory in day.memories { memory.stops().has(errand) }
-  prove any memory in day.memories { memory.stops().has(visit) }
-
-  if day.memories.find_where(memory => memory.stops().has(errand)) is some(i)
-      and day.memories.find_where(memory => memory.stops().has(visit)) is some(j) {
-    prove i == j or not day.memories[i].bans(day.memories[j])
-  }
-}
-
-// Every favor that the crew incurs is returned, after its errand is over.
-pub proof fn favors_are_returned(day: Day, errand: Stop, favor: Favor) {
-  require stops(day).has(errand) and incurs(errand, :favor(favor))
-  claim any stop in stops(day) { stop.activity == :favor(favor) and errand.end <= stop.start }
-
-  prove any memory in day.memories { memory.stops().has(errand) }
-
-  if day.memories.first_where(memory => memory.stops().has(errand)) is some(owing) {
-    prove owing.stops().size == 2 and errand.end <= owing.stops()[1].start
-    prove stops(day).has(owing.stops()[1])
-  }
-}
-
-// They never return a favor that they don't owe yet.
-pub proof fn favors_are_owed(day: Day, stop: Stop, favor: Favor) {
-  require stops(day).has(stop) and stop.activity == :favor(favor)
-  claim any errand in stops(day) { incurs(errand, :favor(favor)) and errand.end <= stop.start }
-
-  prove any memory in day.memories { memory.stops().has(stop) }
-}
-
-// If the crew could have walked a route that takes in both the day and a new memory, then its time
-// is offered, unless a ban is in the way or one of the reasons that `Day.objection` vouches for.
-pub proof fn holds_no_time_back(day: Day, memory: Memory, route: [Stop]) {
-  require is_round_trip(route) and memory.start % 15 == 0
-  require every fixed in day.memories {
-    every stop in fixed.stops() { route.has(stop) }
-  }
-
-  require every stop in memory.stops() { route.has(stop) }
-  require if memory.flashback.complication is :favor(favor) { memory.start < favor.start }
-
-  spec objection = day.objection(memory.flashback)
-  claim objection != :no_time
-  claim day.starts(memory.flashback).has(memory.start)
-    or (any fixed in day.memories { fixed.bans(memory) or memory.bans(fixed) })
-    or objection is not (none | some(:no_time | :banned))
-
-  // A route only has walks between neighbors, but a day asks for one between any two stops, and
-  // between each stop and the yard.
-  prove every i in 0..route.size {
-    every j in 0..i {
-      route[j].end + walk(route[j].place, route[i].place) <= route[i].start
-    }
-  } by {
-    could_go_direct(route, j, i)
-  }
-
-  prove every i in 0..route.size { route[i].is_possible() } by {
-    town.has_no_shortcuts(:yard, route[0].place, route[i].place)
-    town.has_no_shortcuts(route[i].place, route[route.size - 1].place, :yard)
-  }
-
-  prove memory.is_plausible()
-  prove every fixed in day.memories {
-    fixed.flashback == memory.flashback or fixed.leaves_time_for(memory)
-  }
-}
-
-// From the yard to each stop in turn, while it's open, and back to the yard.
-pub spec fn is_round_trip(route: [Stop]) -> Bool {
-  every i in 0..route.size {
-    stop = route[i]
-    (from, free_at) = if i == 0 {
-      (Place.yard, day_start)
-    } else {
-      (route[i - 1].place, route[i - 1].end)
-    }
-
-    free_at + walk(from, stop.place) <= stop.start
-      and stop.place.opens <= stop.start < stop.end <= stop.place.closes
-      and (i < route.size - 1 or stop.end + walk(stop.place, :yard) <= day_end)
-  }
-}
-
-proof fn could_go_direct(route: [Stop], from: Int, to: Int) {
-  require is_round_trip(route) and 0 <= from < to < route.size
-  claim route[from].end + walk(route[from].place, route[to].place) <= route[to].start
-
-  if from < to - 1 {
-    could_go_direct(route, from, to - 1)
-
-    // Leaving out the stop before the last can't make the walk longer.
-    town.has_no_shortcuts(route[from].place, route[to - 1].place, route[to].place)
-  }
-}
-
-pub spec fn incurs(stop: Stop, complication: Complication) -> Bool {
-  stop.activity is :errand(flashback) and flashback.complication == complication
-}
-
 fn stops_as_remembered(day: Day) -> List<Stop> {
   claim result == day.memories.flat_map(memory => memory.stops())
   claim are_walkable(result)
@@ -157,12 +52,6 @@ fn stops_as_remembered(day: Day) -> List<Stop> {
   }
 
   found
-}
-
-spec fn are_walkable(all: [Stop]) -> Bool {
-  every i in 0..all.size {
-    all[i].is_possible() and every j in 0..i { all[j].is_clear_of(all[i]) }
-  }
 }
 
 // Everything that left town with the crew.
@@ -223,4 +112,32 @@ pub fn minutes_walked(route: [Stop]) -> Int { walks(route).sum(leg => leg.end - 
 pub fn minutes_free(day: Day) -> Int {
   route = stops(day)
   day_end - day_start - minutes_walked(route) - route.sum(stop => stop.end - stop.start)
+}
+
+// The rest of this file is for the claims.
+
+// From the yard to each stop in turn, while it's open, and back to the yard.
+pub spec fn is_round_trip(route: [Stop]) -> Bool {
+  every i in 0..route.size {
+    stop = route[i]
+    (from, free_at) = if i == 0 {
+      (Place.yard, day_start)
+    } else {
+      (route[i - 1].place, route[i - 1].end)
+    }
+
+    free_at + walk(from, stop.place) <= stop.start
+      and stop.place.opens <= stop.start < stop.end <= stop.place.closes
+      and (i < route.size - 1 or stop.end + walk(stop.place, :yard) <= day_end)
+  }
+}
+
+pub spec fn incurs(stop: Stop, complication: Complication) -> Bool {
+  stop.activity is :errand(flashback) and flashback.complication == complication
+}
+
+spec fn are_walkable(all: [Stop]) -> Bool {
+  every i in 0..all.size {
+    all[i].is_possible() and every j in 0..i { all[j].is_clear_of(all[i]) }
+  }
 }

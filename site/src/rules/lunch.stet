@@ -10,23 +10,6 @@ const noon: Int = at(12)
 const minutes = 30
 const price = 1
 
-// The rule for when the crew could have had lunch, in its own numbers.
-spec fn could_lunch_at(day: Day, start: Int) -> Bool {
-  day.memories.size > 0
-    and day.memories.sum(memory => memory.flashback.cost) + 1 <= 14
-    and start % 15 == 0
-    and 12 * 60 <= start
-    and start + 30 <= 19 * 60
-    and (every memory in day.memories {
-      memory.flashback != :engine_lore
-        and (memory.flashback.complication != :ban(:cafe) or start <= memory.start)
-    })
-    and every stop in stops(day) {
-      stop.end + walk(stop.place, :cafe) <= start
-        or start + 30 + walk(:cafe, stop.place) <= stop.start
-    }
-}
-
 fn lunch_start(day: Day) -> Time? {
   claim if result is some(start) { could_lunch_at(day, start) }
   claim every other: Int {
@@ -53,8 +36,6 @@ fn fits(day: Day, lunch: Stop) -> Bool {
 fn newest_companion(day: Day, time: Int) -> Thing? {
   carried_at(day, time).last_where(thing => thing is :goat | :penguin | :grandpa)
 }
-
-spec fn is_lunch(stop: Stop) -> Bool { stop.activity is :lunch(_) }
 
 pub fn stops_with_lunch(day: Day) -> List<Stop> {
   // There's one lunch if any time would do, and it's at the earliest.
@@ -98,3 +79,24 @@ pub fn coins_spent_with_lunch(day: Day) -> Int {
 
   budget - day.coins_left() + (if lunch_start(day) is none { 0 } else { price })
 }
+
+// The rest of this file is for the claims.
+
+// The rule for when the crew could have had lunch, in its own numbers.
+spec fn could_lunch_at(day: Day, start: Int) -> Bool {
+  day.memories.size > 0
+    and day.memories.sum(memory => memory.flashback.cost) + 1 <= 14
+    and start % 15 == 0
+    and 12 * 60 <= start
+    and start + 30 <= 19 * 60
+    and (every memory in day.memories {
+      memory.flashback != :engine_lore
+        and (memory.flashback.complication != :ban(:cafe) or start <= memory.start)
+    })
+    and every stop in stops(day) {
+      stop.end + walk(stop.place, :cafe) <= start
+        or start + 30 + walk(:cafe, stop.place) <= stop.start
+    }
+}
+
+spec fn is_lunch(stop: Stop) -> Bool { stop.activity is :lunch(_) }

@@ -17,16 +17,6 @@ pub type Activity = errand(Flashback) | favor(Favor) | lunch(guest: Thing?)
 // A stretch of the day that the crew spent in one place.
 pub data Stop { activity: Activity, place: Place, key start: Int, end: Int }
 
-// A stop is where its activity says, and lasts just that long.
-pub spec fn Stop.keeps_its_terms(self) -> Bool {
-  match @activity {
-    :errand(flashback) => @place == flashback.place and @end - @start == flashback.minutes
-    :favor(favor) =>
-      @place == favor.place and @start == favor.start and @end - @start == favor.minutes
-    :lunch(_) => @place == :cafe and @end - @start == 30
-  }
-}
-
 pub fn Memory.errand(self) -> Stop {
   end = @start + @flashback.minutes
   Stop { activity: :errand(@flashback), place: @flashback.place, start: @start, end }
@@ -92,4 +82,16 @@ pub fn Memory.bans(self, other: Memory) -> Bool {
 
 pub fn Memory.bans_from(self, stop: Stop) -> Bool {
   @flashback.complication == :ban(stop.place) and stop.start > @start
+}
+
+// The rest of this file is for the claims.
+
+// A stop is where its activity says, and lasts just that long.
+pub spec fn Stop.keeps_its_terms(self) -> Bool {
+  match @activity {
+    :errand(flashback) => @place == flashback.place and @end - @start == flashback.minutes
+    :favor(favor) =>
+      @place == favor.place and @start == favor.start and @end - @start == favor.minutes
+    :lunch(_) => @place == :cafe and @end - @start == 30
+  }
 }

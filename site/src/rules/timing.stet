@@ -6,6 +6,8 @@ import ./logbook { moved }
 import ./memory { Memory, Time }
 import ./trip { Trip }
 
+part proofs/timing
+
 // `shut_out` has the other flashbacks that fit now, and wouldn't with this time fixed.
 pub data Timing { start: Time, shut_out: List<Flashback>, minutes_left: Int }
 
@@ -31,16 +33,6 @@ fn timing(day: Day, memory: Memory, others: [Flashback]) -> Timing {
   Timing { start: memory.start, shut_out, minutes_left: minutes_free(after) }
 }
 
-spec fn is_true_of(option: Timing, day: Day, flashback: Flashback) -> Bool {
-  memory = Memory { flashback, start: option.start }
-  day.fits(memory) and every other: Flashback {
-    option.shut_out.has(other)
-      == (other != flashback
-        and has_room_for(day, other)
-        and not has_room_for(fixing(day, memory), other))
-  }
-}
-
 fn fixing(take day: Day, memory: Memory) -> Day {
   proved require day.fits(memory)
 
@@ -49,29 +41,6 @@ fn fixing(take day: Day, memory: Memory) -> Day {
 }
 
 fn has_room_for(day: Day, flashback: Flashback) -> Bool { not day.starts(flashback).is_empty() }
-
-// Once a flashback is fixed, the others that have stopped fitting are just those that were listed.
-pub proof fn shuts_out_just_what_it_says(was: Trip, memory: Memory, now: Trip, option: Timing) {
-  require moved(was, :answer(:remember(memory))) == now
-  require timings(was.day, memory.flashback).has(option) and option.start == memory.start
-  claim every other: Flashback {
-    option.shut_out.has(other)
-      == (other != memory.flashback
-        and not was.day.starts(other).is_empty()
-        and now.day.starts(other).is_empty())
-  }
-
-  prove is_true_of(option, was.day, memory.flashback)
-
-  // The trip ends up with the same memories and lacks as the day that was tried out.
-  spec after = fixing(was.day, memory)
-  prove now.day.memories == after.memories
-  prove now.day.builds_on(after) and after.builds_on(now.day)
-  prove every other: Flashback { has_room_for(now.day, other) == has_room_for(after, other) } by {
-    day.lacks_rule_out_just_their_things(after, now.day, other)
-    day.lacks_rule_out_just_their_things(now.day, after, other)
-  }
-}
 
 pub data Losses { whenever: List<Flashback>, at_this_time: List<Flashback> }
 
@@ -100,4 +69,16 @@ pub fn roomiest(all: [Timing]) -> Timing? {
   }
 
   all.min_by(it => (it.shut_out.size, -it.minutes_left, it.start))
+}
+
+// The rest of this file is for the claims.
+
+spec fn is_true_of(option: Timing, day: Day, flashback: Flashback) -> Bool {
+  memory = Memory { flashback, start: option.start }
+  day.fits(memory) and every other: Flashback {
+    option.shut_out.has(other)
+      == (other != flashback
+        and has_room_for(day, other)
+        and not has_room_for(fixing(day, memory), other))
+  }
 }

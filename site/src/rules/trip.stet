@@ -5,6 +5,8 @@ import ./memory { Memory }
 import ./things { Thing }
 import ./troubles { Trouble }
 
+part proofs/trip
+
 // How many troubles the crew will get through the hard way.
 pub const patience = 2
 
@@ -49,29 +51,6 @@ pub type Trip {
   claim if @phase == :stranded { times_given(@episodes, :hard_way) == 2 }
   claim if @phase == :arrived { @ahead.is_empty() }
   claim every method { @day.builds_on(old @day) }
-
-spec fn times_given(episodes: [Episode], answer: Answer) -> Int {
-  episodes.count(episode => episode.answer == answer)
-}
-
-spec fn memories_in(answer: Answer) -> [Memory] {
-  if answer is :remember(memory) { [memory] } else { [] }
-}
-
-spec fn has_met(day: Day, trouble: Trouble) -> Bool {
-  if trouble.obvious is some(thing) { day.lacks.has(thing) != day.has_packed(thing) } else { true }
-}
-
-// The two comics agree. Whatever got the truck past a trouble was packed yesterday, and if the crew
-// had to do without, then yesterday left them nothing that would have helped.
-spec fn bears_out(day: Day, used_up: [Thing], episode: Episode) -> Bool {
-  has_met(day, episode.trouble) and match episode.answer.thing() {
-    some(thing) => day.has_packed(thing) and episode.trouble.yields_to(thing)
-    none => every thing: Thing {
-      if episode.trouble.yields_to(thing) { day.lacks.has(thing) or used_up.has(thing) }
-    }
-  }
-}
 
 pub fn Trip.new(take road: List<Trouble>) -> Trip {
   claim result.ahead == road and result.episodes.is_empty()
@@ -130,62 +109,6 @@ pub fn Trip.allows(self, answer: Answer) -> Bool {
     :hard_way => @at_hand(trouble).is_empty() and @patience_left() > 0
     :give_up => @at_hand(trouble).is_empty() and @patience_left() <= 0
   }
-}
-
-// Whether a flashback has brought the thing, and it hasn't had its free use.
-spec fn is_spare(trip: Trip, thing: Thing) -> Bool {
-  (any memory in trip.day.memories { memory.flashback.brings(thing) })
-    and times_given(trip.episodes, :unpack(thing)) == 0
-}
-
-// The free use and the hard way are never held back, and the crew never does without while they
-// have something that would help.
-pub proof fn allows_just_what_is_due(trip: Trip, trouble: Trouble) {
-  require trip.phase == :facing(trouble)
-
-  spec has_help = any thing: Thing { trouble.yields_to(thing) and is_spare(trip, thing) }
-  spec hard_ways = times_given(trip.episodes, :hard_way)
-  claim every thing: Thing {
-    trip.allows(:unpack(thing)) == (trouble.yields_to(thing) and is_spare(trip, thing))
-  }
-
-  claim trip.allows(:hard_way) == (not has_help and hard_ways < 2)
-  claim trip.allows(:give_up) == (not has_help and hard_ways == 2)
-}
-
-// A trip accepts just the flashbacks and the times that the player is offered.
-pub proof fn allows_just_what_is_offered(trip: Trip, trouble: Trouble, memory: Memory) {
-  require trip.phase == :facing(trouble)
-  claim trip.allows(:remember(memory))
-    == (trip.offers(trouble).has(memory.flashback)
-      and trip.day.starts(memory.flashback).has(memory.start))
-}
-
-// Whatever has happened so far, the player has something to press.
-pub proof fn is_never_stuck(trip: Trip, trouble: Trouble) {
-  require trip.phase == :facing(trouble)
-  claim match trip.at_hand(trouble).first() {
-    some(thing) => trip.allows(:unpack(thing))
-    none => trip.allows(:hard_way) or trip.allows(:give_up)
-  }
-}
-
-// A flashback shows the lack that's its catch, and doing without shows what would have helped.
-spec fn shows_lack(trip: Trip, answer: Answer, thing: Thing) -> Bool {
-  match answer {
-    :remember(memory) => memory.flashback.complication == :lack(thing)
-    :unpack(_) => false
-    :hard_way | :give_up =>
-      trip.phase is :facing(trouble) and trouble.yields_to(thing) and not trip.day.has_packed(thing)
-  }
-}
-
-// A pursuer catches up after two more troubles, or else at the end of the road.
-spec fn with_pursuer(road: [Trouble], answer: Answer) -> [Trouble] {
-  :remember(memory) = answer else return road
-  :pursuer(pursuer) = memory.flashback.complication else return road
-  lead = min(2, road.size)
-  road[..lead] + [troubles.caused_by(pursuer)] + road[lead..]
 }
 
 // Returns false if the answer isn't allowed.
@@ -248,4 +171,47 @@ pub fn Trip.stars(self) -> Int {
   claim result == if @phase == :arrived { 3 - times_given(@episodes, :hard_way) } else { 0 }
 
   if @phase == :arrived { 1 + @patience_left() } else { 0 }
+}
+
+// The rest of this file is for the claims.
+
+spec fn times_given(episodes: [Episode], answer: Answer) -> Int {
+  episodes.count(episode => episode.answer == answer)
+}
+
+spec fn memories_in(answer: Answer) -> [Memory] {
+  if answer is :remember(memory) { [memory] } else { [] }
+}
+
+spec fn has_met(day: Day, trouble: Trouble) -> Bool {
+  if trouble.obvious is some(thing) { day.lacks.has(thing) != day.has_packed(thing) } else { true }
+}
+
+// The two comics agree. Whatever got the truck past a trouble was packed yesterday, and if the crew
+// had to do without, then yesterday left them nothing that would have helped.
+spec fn bears_out(day: Day, used_up: [Thing], episode: Episode) -> Bool {
+  has_met(day, episode.trouble) and match episode.answer.thing() {
+    some(thing) => day.has_packed(thing) and episode.trouble.yields_to(thing)
+    none => every thing: Thing {
+      if episode.trouble.yields_to(thing) { day.lacks.has(thing) or used_up.has(thing) }
+    }
+  }
+}
+
+// A flashback shows the lack that's its catch, and doing without shows what would have helped.
+spec fn shows_lack(trip: Trip, answer: Answer, thing: Thing) -> Bool {
+  match answer {
+    :remember(memory) => memory.flashback.complication == :lack(thing)
+    :unpack(_) => false
+    :hard_way | :give_up =>
+      trip.phase is :facing(trouble) and trouble.yields_to(thing) and not trip.day.has_packed(thing)
+  }
+}
+
+// A pursuer catches up after two more troubles, or else at the end of the road.
+spec fn with_pursuer(road: [Trouble], answer: Answer) -> [Trouble] {
+  :remember(memory) = answer else return road
+  :pursuer(pursuer) = memory.flashback.complication else return road
+  lead = min(2, road.size)
+  road[..lead] + [troubles.caused_by(pursuer)] + road[lead..]
 }
