@@ -4,11 +4,11 @@ import router
 import storage
 import widgets/toasts
 import ./rules/flashbacks { Flashback }
-import ./rules/logbook { Logbook, Move }
+import ./rules/logbook { Logbook }
 import ./rules/memory { Memory, Time }
 import ./rules/outlook { outlook }
 import ./rules/roads { RoadNumber }
-import ./rules/trip { Answer, Trip }
+import ./rules/trip { Answer, Move, Trip }
 import ./stage
 
 // The most stars that the player has earned on each road.

@@ -67,7 +67,9 @@ fn save_that_offers(flashback: Flashback) -> Logbook {
     for save in saves_along(link.save()) {
       if not save.has_driven_on { continue }
       played = save.replay()
-      if played.phase is :facing(trouble) and played.offers(trouble).has(flashback) { return save }
+      if played.phase is :facing(trouble) and played.day.offers(trouble).has(flashback) {
+        return save
+      }
     }
   }
 

@@ -4,8 +4,13 @@ import ./flashbacks { Flashback }
 import ./memory { Memory, Stop, Time, time_step }
 import ./things { Thing }
 import ./town { day_end, day_start, walk }
+import ./troubles { Trouble }
 
 part proofs/day
+
+// Claims throughout rules/ often give a number bare, such as 14 coins, 15 minutes or 2 hard ways,
+// where the code names a constant. A claim that used the constant would still hold if the constant
+// were changed by mistake, so leave those numbers as they are.
 
 pub const budget = 14
 pub const capacity = 9
@@ -135,6 +140,18 @@ fn Day.has_gap_for(self, flashback: Flashback) -> Bool {
     memory = Memory { flashback, start }
     memory.is_plausible() and @memories.all(fixed => fixed.leaves_time_for(memory))
   })
+}
+
+// The flashbacks that the player may choose from at this trouble.
+pub fn Day.offers(self, trouble: Trouble) -> List<Flashback> {
+  claim every flashback: Flashback {
+    result.has(flashback)
+      == (trouble.yields_to(flashback.thing) and not @starts(flashback).is_empty())
+  }
+
+  Flashback.all.filter(
+    flashback => trouble.yields_to(flashback.thing) and @objection(flashback) is none
+  )
 }
 
 pub fn Day.remember(edit self, memory: Memory) {

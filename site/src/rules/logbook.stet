@@ -2,7 +2,7 @@
 // them again, so a logbook that was edited by hand can't break a rule.
 import json { Json }
 import ./roads { RoadNumber }
-import ./trip { Answer, Trip }
+import ./trip { Answer, Move, Trip, moved }
 
 part proofs/logbook
 
@@ -36,8 +36,6 @@ pub fn Logbook.replay(self) -> Trip {
   played
 }
 
-pub type Move = answer(Answer) | drive_on
-
 // The logbook to save after a move.
 pub fn Logbook.after(self, move: Move) -> Logbook {
   claim result.road == @road
@@ -52,17 +50,6 @@ pub fn Logbook.after(self, move: Move) -> Logbook {
 
 // This returns an optional because a recursive spec can't take it for granted that code returns.
 fn started(road: RoadNumber) -> Trip? { Trip(roads.road(road)) }
-
-pub fn moved(take trip: Trip, move: Move) -> Trip? {
-  claim if result is some(next) { next.day.builds_on(old trip.day) }
-
-  match move {
-    :answer(choice) => if not trip.answer(choice) { return none }
-    :drive_on => trip.drive_on()
-  }
-
-  trip
-}
 
 // The trip just after the last of these answers, or none if any of them is refused.
 spec fn trip_after(road: RoadNumber, answers: [Answer]) -> Trip? {

@@ -2,9 +2,8 @@
 // part of the story.
 import ./day
 import ./flashbacks { Flashback }
-import ./logbook { moved }
 import ./things { Thing }
-import ./trip { Trip, offers_on }
+import ./trip { Trip, moved }
 import ./troubles { Trouble }
 
 part proofs/outlook
@@ -47,7 +46,7 @@ fn prospect(trip: Trip, position: Int) -> Prospect {
     day.lacks_rule_out_just_their_things(trip.day, by_then, flashback)
   }
 
-  Prospect { trouble, with_us: trip.at_hand(trouble), could_remember: offers_on(by_then, trouble) }
+  Prospect { trouble, with_us: trip.at_hand(trouble), could_remember: by_then.offers(trouble) }
 }
 
 // A thing has one free use, however many troubles it's listed under.

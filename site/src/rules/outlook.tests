@@ -57,7 +57,7 @@ fn expect_to_come_true(take played: Trip, listed: [Prospect], used: [Thing]) {
 
   played.drive_on()
   expect played.phase == :facing(promised.trouble)
-  expect played.offers(promised.trouble) == promised.could_remember
+  expect played.day.offers(promised.trouble) == promised.could_remember
   expect played.at_hand(promised.trouble) == promised.with_us.filter(thing => not used.has(thing))
   expect_to_come_true(played, listed[1..], used)
 }

@@ -6,7 +6,7 @@ fn can_finish(trip: Trip) -> Bool {
   :facing(trouble) = trip.phase else return trip.phase == :arrived
   var answers: List<Answer> = trip.at_hand(trouble).map(thing => Answer.unpack(thing))
   answers.truncate(1)
-  for flashback in trip.offers(trouble) {
+  for flashback in trip.day.offers(trouble) {
     starts = trip.day.starts(flashback)
     for start in [starts[0], starts[starts.size - 1]] {
       answers.push(:remember(Memory { flashback, start }))

@@ -2,9 +2,8 @@
 import ./day { Day }
 import ./flashbacks { Flashback }
 import ./itinerary { minutes_free }
-import ./logbook { moved }
 import ./memory { Memory, Time }
-import ./trip { Trip }
+import ./trip { Trip, moved }
 
 part proofs/timing
 
@@ -16,20 +15,20 @@ pub fn timings(day: Day, flashback: Flashback) -> List<Timing> {
   claim result.map(it => it.start) == day.starts(flashback)
   claim every option in result { is_true_of(option, day, flashback) }
 
-  others = Flashback.all.filter(other => other != flashback and has_room_for(day, other))
+  others = Flashback.all.filter(other => other != flashback and fits_somewhere(day, other))
   day.starts(flashback).map(start => timing(day, Memory { flashback, start }, others))
 }
 
 fn timing(day: Day, memory: Memory, others: [Flashback]) -> Timing {
   proved require day.fits(memory)
   proved require every other: Flashback {
-    others.has(other) == (other != memory.flashback and has_room_for(day, other))
+    others.has(other) == (other != memory.flashback and fits_somewhere(day, other))
   }
 
   claim result.start == memory.start and is_true_of(result, day, memory.flashback)
 
   after = fixing(day, memory)
-  shut_out = others.filter(other => not has_room_for(after, other))
+  shut_out = others.filter(other => not fits_somewhere(after, other))
   Timing { start: memory.start, shut_out, minutes_left: minutes_free(after) }
 }
 
@@ -40,7 +39,7 @@ fn fixing(take day: Day, memory: Memory) -> Day {
   day
 }
 
-fn has_room_for(day: Day, flashback: Flashback) -> Bool { not day.starts(flashback).is_empty() }
+fn fits_somewhere(day: Day, flashback: Flashback) -> Bool { not day.starts(flashback).is_empty() }
 
 pub data Losses { whenever: List<Flashback>, at_this_time: List<Flashback> }
 
@@ -78,7 +77,7 @@ spec fn is_true_of(option: Timing, day: Day, flashback: Flashback) -> Bool {
   day.fits(memory) and every other: Flashback {
     option.shut_out.has(other)
       == (other != flashback
-        and has_room_for(day, other)
-        and not has_room_for(fixing(day, memory), other))
+        and fits_somewhere(day, other)
+        and not fits_somewhere(fixing(day, memory), other))
   }
 }

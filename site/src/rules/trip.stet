@@ -1,6 +1,5 @@
 // The crossing: the troubles that the truck has met, and how the crew answered each.
 import ./day { Day }
-import ./flashbacks { Flashback }
 import ./memory { Memory }
 import ./things { Thing }
 import ./troubles { Trouble }
@@ -14,6 +13,8 @@ pub const patience = 2
 const head_start = 2
 
 pub type Answer = remember(Memory) | unpack(Thing) | hard_way | give_up
+
+pub type Move = answer(Answer) | drive_on
 
 pub fn Answer.thing(self) -> Thing? {
   match self {
@@ -78,27 +79,6 @@ pub fn Trip.can_unpack(self, thing: Thing) -> Bool {
 // What's already on the truck, and would help.
 pub fn Trip.at_hand(self, trouble: Trouble) -> List<Thing> {
   trouble.remedies().filter(thing => @can_unpack(thing))
-}
-
-// The flashbacks that the player may choose from.
-pub fn Trip.offers(self, trouble: Trouble) -> List<Flashback> {
-  claim every flashback: Flashback {
-    result.has(flashback)
-      == (trouble.yields_to(flashback.thing) and not @day.starts(flashback).is_empty())
-  }
-
-  offers_on(@day, trouble)
-}
-
-pub fn offers_on(day: Day, trouble: Trouble) -> List<Flashback> {
-  claim every flashback: Flashback {
-    result.has(flashback)
-      == (trouble.yields_to(flashback.thing) and not day.starts(flashback).is_empty())
-  }
-
-  Flashback.all.filter(
-    flashback => trouble.yields_to(flashback.thing) and day.objection(flashback) is none
-  )
 }
 
 pub fn Trip.allows(self, answer: Answer) -> Bool {
@@ -174,6 +154,18 @@ pub fn Trip.stars(self) -> Int {
 }
 
 // The rest of this file is for the claims.
+
+// The trip after a move, or none if the move is refused.
+pub fn moved(take trip: Trip, move: Move) -> Trip? {
+  claim if result is some(next) { next.day.builds_on(old trip.day) }
+
+  match move {
+    :answer(choice) => if not trip.answer(choice) { return none }
+    :drive_on => trip.drive_on()
+  }
+
+  trip
+}
 
 spec fn times_given(episodes: [Episode], answer: Answer) -> Int {
   episodes.count(episode => episode.answer == answer)

@@ -13,7 +13,7 @@ fn played(road: [Trouble], answers: [Answer]) -> Trip {
 test "meeting a trouble shows that the obvious thing is missing" {
   trip = Trip([:soft_sand])
   expect trip.day.lacks == [:shovel] and not trip.allows(fixed(:shovel, 10))
-  expect trip.offers(:soft_sand) == [:planks, :baguette, :camel_talk]
+  expect trip.day.offers(:soft_sand) == [:planks, :baguette, :camel_talk]
 }
 
 test "what was packed for one trouble is free for the next" {
@@ -33,7 +33,7 @@ test "a thing can only be unpacked once, and isn't called missing afterward" {
 test "the hard way shows that nothing which would have helped was packed" {
   trip = played([:soft_sand, :wheel], [:hard_way])
   expect trip.day.lacks == [:shovel, :planks, :baguette, :camel_talk, :goat]
-  expect trip.offers(:wheel) == [:magnet, :engine_lore]
+  expect trip.day.offers(:wheel) == [:magnet, :engine_lore]
 }
 
 test "the crew can only give up once their patience has run out" {

@@ -14,7 +14,7 @@ import ../story/town_lines
 import ./yesterday { Gauges }
 
 pub view Choices(trip: Trip, trouble: Trouble) {
-  live offers = trip.offers(trouble)
+  live offers = trip.day.offers(trouble)
 
   <div class="choices">
     for thing in trip.at_hand(trouble) { <AtHand thing={thing}/> }

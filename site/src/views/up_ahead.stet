@@ -24,7 +24,7 @@ view ProspectCard(prospect: Prospect) {
   live is_timing = game.draft is not none
 
   // No time can leave more flashbacks than fit without the draft.
-  live at_most = if @is_timing { game.current.offers(@trouble) } else { [] }
+  live at_most = if @is_timing { game.current.day.offers(@trouble) } else { [] }
 
   <li class="prospect" aria-live={if @is_timing { "polite" } else { "off" }} aria-atomic="true">
     <h3>{@trouble.label}</h3>

@@ -19,7 +19,7 @@ pub proof fn comes_true(trip: Trip, index: Int, used: [Thing], there: Trip) {
   spec listed = outlook(trip)[index]
   claim there.phase == :facing(listed.trouble)
   claim every flashback: Flashback {
-    there.offers(listed.trouble).has(flashback) == listed.could_remember.has(flashback)
+    there.day.offers(listed.trouble).has(flashback) == listed.could_remember.has(flashback)
   }
 
   claim every thing: Thing {

@@ -18,7 +18,9 @@ pub proof fn shuts_out_just_what_it_says(was: Trip, memory: Memory, now: Trip, o
   spec after = fixing(was.day, memory)
   prove now.day.memories == after.memories
   prove now.day.builds_on(after) and after.builds_on(now.day)
-  prove every other: Flashback { has_room_for(now.day, other) == has_room_for(after, other) } by {
+  prove every other: Flashback {
+    fits_somewhere(now.day, other) == fits_somewhere(after, other)
+  } by {
     day.lacks_rule_out_just_their_things(after, now.day, other)
     day.lacks_rule_out_just_their_things(now.day, after, other)
   }

@@ -26,7 +26,7 @@ pub proof fn allows_just_what_is_due(trip: Trip, trouble: Trouble) {
 pub proof fn allows_just_what_is_offered(trip: Trip, trouble: Trouble, memory: Memory) {
   require trip.phase == :facing(trouble)
   claim trip.allows(:remember(memory))
-    == (trip.offers(trouble).has(memory.flashback)
+    == (trip.day.offers(trouble).has(memory.flashback)
       and trip.day.starts(memory.flashback).has(memory.start))
 }
 
