@@ -1,4 +1,4 @@
-import ../rules/helpers { day_with }
+import ../rules/helpers { day_with, first_crossing }
 import ../rules/town { at }
 
 fn excuse_for(flashback: Flashback, day: Day) -> Text? {
@@ -24,4 +24,19 @@ test "an excuse names what's in the way" {
   expect excuse_for(:ice, day) == "The story has shown that we have no ice."
   expect excuse_for(:shovel, day) == "No gap is long enough while the town hall is open."
   expect excuse_for(:melons, day) == "There's no time for both it and its favor at 15:00."
+}
+
+// `cross` finds its buttons by these functions, so it wouldn't notice if their words changed.
+test "the first crossing's flashbacks and things have the names that a player knows" {
+  var titles = List<Text>(), nouns = List<Text>()
+  for answer in first_crossing {
+    if answer is :remember(memory) { titles.push("{title(:errand(memory.flashback))}") }
+    if answer is :unpack(thing) { nouns.push(noun(thing)) }
+  }
+
+  expect titles == [
+    "Borrowed some planks", "Haggled for a giant magnet", "Caught up on the gossip",
+    "Bought a good long rope", "Borrowed a parasol", "Studied conversational Camel",
+  ]
+  expect nouns == ["goat", "planks", "gossip", "giant magnet", "parasol", "grandpa"]
 }
